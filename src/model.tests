@@ -1,0 +1,47 @@
+// A slow and obvious model of tracing, written from the spec, and small worlds to try it on.
+import ./movement { Day, Movement, Name, Span }
+
+// With few properties and few days, generated movements often connect, tie and form cycles.
+pub type Farm = ash | birch | cedar | dale | elm
+pub type SmallDay = Int where 0 <= it <= 7
+pub type DaysOnRoad = Int where 0 <= it <= 2
+pub data Trip { sender: Farm, receiver: Farm, departed: SmallDay, days: DaysOnRoad }
+
+pub fn Trip.movement(self, reference: Name) -> Movement {
+  Movement {
+    reference,
+    sender: @sender.name,
+    receiver: @receiver.name,
+    departed: @departed,
+    arrived: @departed + @days,
+  }
+}
+
+// Returns the first day on which stock from `source` could have arrived at `target`.
+pub fn earliest_contact(movements: [Movement], source: Str, target: Str, window: Span) -> Day? {
+  var carriers = List<Movement>()
+  for _ in movements {
+    for movement in movements {
+      is_exposed = movement.sender == source or carriers.any(earlier => {
+        earlier.receiver == movement.sender and earlier.arrived <= movement.departed
+      })
+
+      is_in_window = window.first <= movement.departed and movement.arrived <= window.last
+      if is_exposed and is_in_window { carriers.push_unique(movement) }
+    }
+  }
+
+  carriers.filter(carrier => carrier.receiver == target).map(carrier => carrier.arrived).min()
+}
+
+// Whether stock could have gone along `chain` from `source`, to arrive at `target` on `day`.
+pub fn is_journey(chain: [Movement], source: Str, target: Str, day: Day) -> Bool {
+  first = chain.first() else return false
+  last = chain[chain.size - 1]
+  for i in 1..chain.size {
+    if chain[i].sender != chain[i - 1].receiver { return false }
+    if chain[i].departed < chain[i - 1].arrived { return false }
+  }
+
+  first.sender == source and last.receiver == target and last.arrived == day
+}
