@@ -1,0 +1,29 @@
+// Reads parts of files against their checksums.
+//
+// A checksum is kept by whatever points to the bytes, and not beside them. So everything hangs from
+// the manifest, and a file that's whole but stale, or from another store, counts as damaged too.
+import crc
+import io
+
+pub data Damaged { file: Text, problem: Text }
+
+pub data Extent { offset: Size = 0, size: Size = 0, checksum: u32 = 0 }
+
+// Returns the extent that also covers `more`, which follows this one in its file.
+pub fn Extent.plus(self, more: [u8]) -> Extent {
+  Extent { offset: @offset, size: @size + more.size, checksum: crc.crc32c(@checksum, more) }
+}
+
+pub fn read(file: io.File, extent: Extent) -> List<u8> {
+  contents = file.read_exact(extent.offset, extent.size)
+    else fail Damaged { file: file.name, problem: "it has been cut short" }
+  if crc.crc32c(0, contents) != extent.checksum { fail bad_checksum(file.name) }
+  contents
+}
+
+pub fn bad_checksum(file: Str) -> Damaged { Damaged { file, problem: "a checksum doesn't match" } }
+
+// For bytes that match their checksum, but can't be decoded.
+pub fn unreadable(file: Str) -> Damaged {
+  Damaged { file, problem: "it isn't in a format that this version can read" }
+}

@@ -1,0 +1,46 @@
+// The log holds the movements that haven't been sealed yet.
+import bytes { Bytes }
+import io
+import ./checked { Extent }
+import ./movement { Movement }
+
+pub type Entry = logged(Movement)
+
+Entry is Bytes { is_saved = true }
+
+// The manifest's record of the log. Bytes after `extent` are left from a change that was never
+// published, so a torn write can't be mistaken for damage, or damage for a torn write.
+pub data Log { number: Size, entry_count: Size = 0, extent: Extent = Extent {} }
+
+pub fn Log.file_name(self) -> Text { "{@number.zero_pad(6)}.log" }
+
+pub fn Log.replay(self, folder: Path) -> List<Movement> {
+  if @entry_count == 0 { return [] }  // The first entry creates the file.
+
+  file = io.open("{folder}/{@file_name()}")
+  contents = checked.read(file, @extent)
+  var movements = List<Movement>(), at = 0
+  while at < contents.size {
+    entry = bytes.try_decode_at<Entry>(contents, edit at) else fail checked.unreadable(file.name)
+    match take entry {
+      :logged(movement) => movements.push(movement)
+    }
+  }
+
+  movements
+}
+
+// The entries are durable when this returns, but only count once the manifest has been saved.
+pub fn Log.append(edit self, folder: Path, entries: [Entry]) {
+  if entries.is_empty() { return }
+
+  var encoded = List<u8>()
+  for entry in entries { bytes.encode_to(entry, edit encoded) }
+
+  file = io.open_to_write("{folder}/{@file_name()}")
+  file.resize(@extent.size)
+  file.write_at(@extent.size, encoded)
+  file.sync()
+  @entry_count += entries.size
+  @extent = @extent.plus(encoded)
+}

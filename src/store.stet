@@ -1,0 +1,81 @@
+// A store is a folder with a manifest and a log. Commands that change it take turns.
+import file_trees
+import io
+import ./log { Entry }
+import ./manifest { Manifest }
+import ./movement { Movement, Name }
+
+pub type Refusal = no_store | folder_in_use | reference_in_use(Name)
+
+pub fn Refusal.message(self) -> Text {
+  match self {
+    :no_store => "there's no store in that folder (init creates one)"
+    :folder_in_use => "a new store needs an empty folder"
+    :reference_in_use(reference) => "two different movements have the reference {reference}"
+  }
+}
+
+pub type Store {
+  folder: Path,
+  lock: io.Lock,
+  pub readonly manifest: Manifest,
+  pub readonly logged: List<Movement>,
+}
+
+// Creates an empty store, unless the folder has a store already.
+pub fn create(folder: Path) {
+  io.make_folders(folder)
+  _lock = io.lock("{folder}/")
+  names = io.list_names(folder).filter(name => not file_trees.is_unfinished(name))
+  if names.has(manifest.file_name) {
+    Manifest.load(folder).save(folder)  // An interrupted run may not have made it durable.
+  } else if names.is_empty() {
+    Manifest {}.save(folder)
+  } else {
+    fail Refusal.folder_in_use
+  }
+}
+
+// Nothing can change the store until the result is dropped.
+pub fn open(folder: Path) -> Store { load(folder, shared: true) }
+
+// Publishes all that `make` does to the store, or nothing if it fails.
+pub fn change<T: Owned, E>(folder: Path, make: fn(edit Store) -> T fails E) -> T {
+  var store = load(folder, shared: false)
+  outcome = make(edit store)
+
+  // This is saved even if nothing changed, since the caller may be repeating a command that was
+  // interrupted before its manifest was durable.
+  store.manifest.save(folder)
+  outcome
+}
+
+fn load(folder: Path, shared: Bool) -> Store {
+  if not io.exists("{folder}/{manifest.file_name}") { fail Refusal.no_store }
+  lock = io.lock("{folder}/", shared: shared)
+  current = Manifest.load(folder)
+  Store { folder, lock, logged: current.log.replay(folder), manifest: current }
+}
+
+// Returns how many of the movements are new. An exact repeat is ignored, so it's safe to try again.
+pub fn Store.add(edit self, take movements: List<Movement>) -> Size {
+  movements.sort_by(movement => movement.reference[..])
+  movements.dedup()
+  for i in 1..movements.size {
+    reference = movements[i].reference
+    if reference == movements[i - 1].reference { fail Refusal.reference_in_use(reference) }
+  }
+
+  stored = Map.of(@logged, movement => (movement.reference, movement))
+  for movement in movements {
+    if stored.get(movement.reference) is some(earlier) and earlier != movement {
+      fail Refusal.reference_in_use(movement.reference)
+    }
+  }
+
+  movements.retain(movement => not stored.has(movement.reference))
+  count = movements.size
+  @manifest.log.append(@folder, movements.map(movement => Entry.logged(movement)))
+  @logged.append(movements)
+  count
+}
