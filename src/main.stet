@@ -4,8 +4,11 @@ import io
 import system
 import time
 import ./checked
-import ./movement { Flaw, Movement, Name }
+import ./movement { Day, Flaw, Movement, Name, Span, all_time }
 import ./movement_csv
+import ./order { Order }
+import ./query { Direction, Query }
+import ./report
 import ./store
 
 // Stores movements of livestock, and traces the contacts between properties.
@@ -17,7 +20,26 @@ type Command =
   | init  // create an empty store
   // log a movement, which arrived on the day that it left unless ARRIVED is given
   | add(reference: Name, sender: Name, receiver: Name, departed: time.Date, arrived: time.Date?)
-  | list  // print every movement as CSV
+  | forward(farm: Name, Tracing)   // list the properties that the farm's stock could have reached
+  | backward(farm: Name, Tracing)  // list the properties whose stock could have reached the farm
+  | list(Listing)                  // print every movement as CSV
+
+data Tracing {
+  since: time.Date?,  // use only movements that left on or after this day
+  until: time.Date?,  // use only movements that arrived on or before this day
+  brief: Bool,        // leave out the chains
+} where first_day(since) <= last_day(until), "--since is after --until"
+
+Tracing is cli.Cli { since as "--since DATE", until as "--until DATE" }
+
+fn first_day(since: time.Date?) -> Day { since?.day_number() else all_time.first }
+fn last_day(until: time.Date?) -> Day { until?.day_number() else all_time.last }
+
+data Listing {
+  order: Order = :reference,  // what to sort by
+}
+
+Listing is cli.Cli { order as "--by" }
 
 fn add(folder: Path, take movements: List<Movement>) {
   given = movements.size
@@ -31,11 +53,17 @@ fn add(folder: Path, take movements: List<Movement>) {
   Console.print("added {added.with_noun("movement", "movements")}{repeats}")
 }
 
-fn list(folder: Path) {
-  movements = store.open(folder).logged.sorted_by(movement => movement.reference[..])
+fn trace_farm(folder: Path, direction: Direction, farm: Name, options: Tracing) {
+  window = Span { first: first_day(options.since), last: last_day(options.until) }
+  found = store.open(folder).trace(Query { direction, farm, window })
+  io.with_stdout(print => report.print_contacts(found, not options.brief, print))
+}
+
+fn list(folder: Path, order: Order) {
+  view = store.open(folder).view(order)
   io.with_stdout(print => {
     print(movement_csv.header)
-    for movement in movements { print(movement_csv.row(movement)) }
+    view.each(movement => print(movement_csv.row(movement)))
   })
 }
 
@@ -45,7 +73,9 @@ fn run(folder: Path, command: Command) {
     :add(reference, sender, receiver, departed, arrived) => {
       add(folder, [Movement(reference, sender, receiver, departed, arrived else departed)])
     }
-    :list => list(folder)
+    :forward(farm, options) => trace_farm(folder, :forward, farm, options)
+    :backward(farm, options) => trace_farm(folder, :backward, farm, options)
+    :list(options) => list(folder, options.order)
   }
 }
 
@@ -53,7 +83,7 @@ fn run(folder: Path, command: Command) {
 const refused: u8 = 1
 const file_trouble: u8 = 3
 
-fn report(exit_code: u8, message: Str) -> u8 {
+fn complain(exit_code: u8, message: Str) -> u8 {
   io.report(exit_code, "movegraph: {system.unquoted_line(message)}")
 }
 
@@ -61,10 +91,11 @@ fn main() -> u8 {
   options = cli.read<Options>("movegraph") catch e { return cli.report(e) }
   run(options.store.path(), options.command) catch failure {
     return match failure {
-      Flaw(flaw) => report(refused, flaw.message)
-      store.Refusal(refusal) => report(refused, refusal.message())
-      checked.Damaged(damage) => report(file_trouble, "{damage.file} is damaged: {damage.problem}")
-      io.Error(error) => report(file_trouble, error.unquoted())
+      Flaw(flaw) => complain(refused, flaw.message)
+      store.Refusal(refusal) => complain(refused, refusal.message())
+      checked.Damaged(damage) =>
+        complain(file_trouble, "{damage.file} is damaged: {damage.problem}")
+      io.Error(error) => complain(file_trouble, error.unquoted())
     }
   }
 

@@ -68,6 +68,58 @@ test "init leaves a store or other files alone" with scenarios {
   })
 }
 
+const district: List<Text> = [
+  "add W1 Ash Birch 2027-01-04 2027-01-06",
+  "add W2 Birch Cedar 2027-01-05",  // This left before W1 arrived.
+  "add W3 Birch Dale 2027-01-06 2027-01-07",
+  "add W4 Ash Dale 2027-01-09",
+]
+
+const chain_to_dale = """
+    W1: Ash -> Birch, left 2027-01-04, arrived 2027-01-06
+    W3: Birch -> Dale, left 2027-01-06, arrived 2027-01-07
+  """
+
+test "a trace lists each contact by date, with its chain in the order of travel" with scenarios {
+  with_store(district, () => {
+    expect output("forward Ash") == """
+      2027-01-06 Birch
+        W1: Ash -> Birch, left 2027-01-04, arrived 2027-01-06
+      2027-01-07 Dale
+      {chain_to_dale}
+
+      """
+
+    expect output("backward Dale") == """
+      2027-01-07 Ash
+      {chain_to_dale}
+      2027-01-07 Birch
+        W3: Birch -> Dale, left 2027-01-06, arrived 2027-01-07
+
+      """
+  })
+}
+
+test "a trace's window includes its first and last days" with scenarios {
+  with_store(district, () => {
+    expect output("forward Ash --brief --since 2027-01-04 --until 2027-01-07")
+      == "2027-01-06 Birch\n2027-01-07 Dale\n"
+    expect output("forward Ash --brief --since 2027-01-05") == "2027-01-09 Dale\n"
+    expect output("forward Ash --brief --until 2027-01-06") == "2027-01-06 Birch\n"
+    expect output("backward Dale --brief --since 2027-01-06")
+      == "2027-01-07 Birch\n2027-01-09 Ash\n"
+    expect run_command("db forward Ash --since 2027-01-05 --until 2027-01-04").exit_code == 2
+  })
+}
+
+test "a mistyped farm isn't taken for one with no contacts" with scenarios {
+  with_store(district, () => {
+    expect output("forward Dale") == ""
+    expect output("backward Ash") == ""
+    expect run_command("db forward ash") == refusal("no movement is from or to ash")
+  })
+}
+
 // A store for commands to be interrupted in, or to race in.
 const history: List<Text> = ["add W1 Ash Birch 2027-01-04"]
 const reads: List<Text> = ["db list"]

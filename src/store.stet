@@ -1,17 +1,23 @@
 // A store is a folder with a manifest and a log. Commands that change it take turns.
 import file_trees
 import io
+import ./contacts { Contacts }
 import ./log { Entry }
 import ./manifest { Manifest }
-import ./movement { Movement, Name }
+import ./movement { Movement, Name, all_time }
+import ./order { Order }
+import ./query { Query }
+import ./search
+import ./view { View }
 
-pub type Refusal = no_store | folder_in_use | reference_in_use(Name)
+pub type Refusal = no_store | folder_in_use | reference_in_use(Name) | unknown_property(Name)
 
 pub fn Refusal.message(self) -> Text {
   match self {
     :no_store => "there's no store in that folder (init creates one)"
     :folder_in_use => "a new store needs an empty folder"
     :reference_in_use(reference) => "two different movements have the reference {reference}"
+    :unknown_property(name) => "no movement is from or to {name}"
   }
 }
 
@@ -57,6 +63,25 @@ fn load(folder: Path, shared: Bool) -> Store {
   Store { folder, lock, logged: current.log.replay(folder), manifest: current }
 }
 
+// A view stays valid after the store is dropped, so a slow reader needn't hold up a change.
+pub fn Store.view(self, order: Order) -> View { View(order, @logged) }
+
+pub fn Store.trace(self, query: Query) -> Contacts {
+  adjacency = @view(if query.direction is :forward { :sender } else { :receiver })
+  found = search.find_contacts(query, property => adjacency.find([property], query.window))
+
+  // A mistyped name mustn't look like a farm that has had no contacts.
+  if found.steps.is_empty() and not @has_property(query.farm) {
+    fail Refusal.unknown_property(query.farm)
+  }
+
+  found
+}
+
+fn Store.has_property(self, name: Str) -> Bool {
+  [Order.sender, :receiver].any(order => not @view(order).find([name], all_time).is_empty())
+}
+
 // Returns how many of the movements are new. An exact repeat is ignored, so it's safe to try again.
 pub fn Store.add(edit self, take movements: List<Movement>) -> Size {
   movements.sort_by(movement => movement.reference[..])
@@ -66,7 +91,9 @@ pub fn Store.add(edit self, take movements: List<Movement>) -> Size {
     if reference == movements[i - 1].reference { fail Refusal.reference_in_use(reference) }
   }
 
-  stored = Map.of(@logged, movement => (movement.reference, movement))
+  references = movements.map(movement => movement.reference[..])
+  found = @view(:reference).find(references, all_time)
+  stored = Map.of(found, movement => (movement.reference, movement))
   for movement in movements {
     if stored.get(movement.reference) is some(earlier) and earlier != movement {
       fail Refusal.reference_in_use(movement.reference)

@@ -1,0 +1,21 @@
+// The orders that movements are kept in. Each groups them by a different key.
+import ./movement { Movement, Name }
+
+pub type Order = sender | receiver | reference
+
+pub fn Order.key(self, movement: Movement) -> read Name {
+  match self {
+    :sender => movement.sender
+    :receiver => movement.receiver
+    :reference => movement.reference
+  }
+}
+
+// Within a group, movements are in order of date. No two in a store have the same rank.
+pub fn Order.rank(self, movement: Movement) -> (Str, Int, Str) {
+  (@key(movement), movement.departed, movement.reference)
+}
+
+pub fn Order.sort(self, edit movements: [Movement]) {
+  movements.sort_by(movement => @rank(movement))
+}
