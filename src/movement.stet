@@ -55,3 +55,10 @@ pub data Span { first: Day, last: Day } where first <= last
 pub const all_time = Span { first: -719_528, last: 2_932_896 }
 
 pub fn Span.covers(self, other: Span) -> Bool { @first <= other.first and other.last <= @last }
+
+pub fn Span.overlaps(self, other: Span) -> Bool { @first <= other.last and other.first <= @last }
+
+// Returns the smallest span that covers both.
+pub fn Span.join(self, other: Span) -> Span {
+  Span { first: min(@first, other.first), last: max(@last, other.last) }
+}

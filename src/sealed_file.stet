@@ -1,0 +1,147 @@
+// A sealed file holds movements in one order, and never changes. It has blocks of movements, and
+// then an index with each block's keys, dates and checksum.
+import bytes { Bytes }
+import io
+import ./checked { Extent }
+import ./movement { Day, Movement, Name, Span }
+import ./order { Order }
+import ./summary { Summary }
+
+data Block { extent: Extent, first_key: Text, last_key: Text, span: Span }
+data Index { blocks: List<Block> = [] }
+
+Index is Bytes { is_saved = true }
+
+pub type Writer {
+  file: io.File,
+  order: Order,
+  block_size: Size,
+  index: Index = Index {},
+  summary: Summary = Summary {},
+  pending: List<Movement> = [],  // The movements of the next block.
+  buffer: List<u8> = [],
+  size: Size = 0,  // This includes the buffer.
+}
+
+const buffer_bytes = 1 << 18
+
+// Replaces any file at `path`. Each block will have `block_size` movements.
+pub fn Writer.new(path: Path, order: Order, block_size: Size) -> Writer {
+  file = io.open_to_write(path)
+  file.resize(0)
+  Writer { file, order, block_size }
+}
+
+// The movements have to come in the file's order.
+pub fn Writer.add(edit self, take movement: Movement) {
+  @summary.add(movement)
+  @pending.push(movement)
+  if @pending.size >= @block_size { @end_block() }
+}
+
+// Makes the file durable. Returns where its index is, and a summary of what it holds.
+pub fn Writer.finish(take self) -> (Extent, Summary) {
+  @end_block()
+  index = @append(bytes.encode(@index))
+  @flush()
+  @file.sync()
+  (index, @summary)
+}
+
+fn Writer.end_block(edit self) {
+  first = @pending.first() else return
+  first_key = copy @order.key(first)
+  last_key = copy @order.key(@pending[@pending.size - 1])
+  var span = first.span()
+  for movement in @pending { span = span.join(movement.span()) }
+
+  extent = @append(bytes.encode(@pending))
+  @index.blocks.push(Block { extent, first_key, last_key, span })
+  @pending.clear()
+}
+
+fn Writer.append(edit self, contents: [u8]) -> Extent {
+  extent = Extent { offset: @size }.plus(contents)
+  @buffer.extend(contents)
+  @size += contents.size
+  if @buffer.size >= buffer_bytes { @flush() }
+  extent
+}
+
+fn Writer.flush(edit self) {
+  @file.write_at(@size - @buffer.size, @buffer)
+  @buffer.clear()
+}
+
+pub type SealedFile { file: io.File, order: Order, blocks: List<Block> }
+
+// `index` is what the file's Writer returned.
+pub fn SealedFile.open(path: Path, order: Order, index: Extent) -> SealedFile {
+  file = io.open(path)
+  contents = checked.read(file, index)
+  Index { blocks } = bytes.try_decode<Index>(contents) else fail checked.unreadable(file.name)
+  SealedFile { file, order, blocks }
+}
+
+pub fn SealedFile.block_count(self) -> Size { @blocks.size }
+
+pub fn SealedFile.read_block(self, at: Size) -> List<Movement> {
+  contents = checked.read(@file, @blocks[at].extent)
+  bytes.try_decode<List<Movement>>(contents) else fail checked.unreadable(@file.name)
+}
+
+// Returns the movements within `window` that have one of the keys, which have to be sorted. It only
+// reads the blocks that could hold any, and each of those once.
+pub fn SealedFile.find(self, keys: [Str], window: Span) -> List<Movement> {
+  var found = List<Movement>(), keys_left = keys, blocks_left = @blocks[..]
+  while keys_left.first() is some(next_key) {
+    at = blocks_left.partition_point(block => block.last_key < next_key)
+    block = blocks_left.get(at) else break
+    wanted = keys_left[..keys_left.partition_point(key => key <= block.last_key)]
+    if wanted[wanted.size - 1] >= block.first_key and block.span.overlaps(window) {
+      @find_in(block, wanted, window, edit found)
+    }
+
+    // The block's last key stays, since its group may go on in the next block.
+    keys_left = keys_left[keys_left.partition_point(key => key < block.last_key)..]
+    blocks_left = blocks_left[at + 1..]
+  }
+
+  found
+}
+
+// A Movement that borrows its names from a block, so that passing over it allocates nothing.
+data Row { reference: Str, sender: Str, receiver: Str, departed: Day, arrived: Day }
+
+Row is Bytes
+
+fn Row.key(self, order: Order) -> Str {
+  match order {
+    :sender => @sender
+    :receiver => @receiver
+    :reference => @reference
+  }
+}
+
+fn Row.movement(self) -> Movement? {
+  if @departed > @arrived { return none }
+  Movement {
+    reference: try Name.of(@reference),
+    sender: try Name.of(@sender),
+    receiver: try Name.of(@receiver),
+    departed: @departed,
+    arrived: @arrived,
+  }
+}
+
+fn SealedFile.find_in(self, block: Block, keys: [Str], window: Span, edit found: List<Movement>) {
+  contents = checked.read(@file, block.extent)
+  rows = bytes.try_decode<List<Row>>(contents) else fail checked.unreadable(@file.name)
+  for key in keys {
+    for row in rows[rows.partition_point(row => row.key(@order) < key)..] {
+      if row.key(@order) != key { break }
+      movement = row.movement() else fail checked.unreadable(@file.name)
+      if window.covers(movement.span()) { found.push(movement) }
+    }
+  }
+}
