@@ -20,6 +20,7 @@ type Command =
   | init  // create an empty store
   // log a movement, which arrived on the day that it left unless ARRIVED is given
   | add(reference: Name, sender: Name, receiver: Name, departed: time.Date, arrived: time.Date?)
+  | seal                           // move the logged movements into sealed files
   | forward(farm: Name, Tracing)   // list the properties that the farm's stock could have reached
   | backward(farm: Name, Tracing)  // list the properties whose stock could have reached the farm
   | list(Listing)                  // print every movement as CSV
@@ -53,6 +54,11 @@ fn add(folder: Path, take movements: List<Movement>) {
   Console.print("added {added.with_noun("movement", "movements")}{repeats}")
 }
 
+fn seal(folder: Path) {
+  sealed = store.change(folder, (edit opened) => opened.seal())
+  Console.print("sealed {sealed.with_noun("movement", "movements")}")
+}
+
 fn trace_farm(folder: Path, direction: Direction, farm: Name, options: Tracing) {
   window = Span { first: first_day(options.since), last: last_day(options.until) }
   found = store.open(folder).trace(Query { direction, farm, window })
@@ -73,6 +79,7 @@ fn run(folder: Path, command: Command) {
     :add(reference, sender, receiver, departed, arrived) => {
       add(folder, [Movement(reference, sender, receiver, departed, arrived else departed)])
     }
+    :seal => seal(folder)
     :forward(farm, options) => trace_farm(folder, :forward, farm, options)
     :backward(farm, options) => trace_farm(folder, :backward, farm, options)
     :list(options) => list(folder, options.order)

@@ -1,6 +1,7 @@
 // These tests run the real main on a simulated machine.
 import server/scenarios {
-  CommandResult, check_all_or_nothing, check_concurrent, run_command, write_file,
+  CommandResult, check_all_or_nothing, check_concurrent, read_file, read_file_bytes, run_command,
+  write_file,
 }
 
 const header = "reference,sender,receiver,departed,arrived\n"
@@ -120,15 +121,45 @@ test "a mistyped farm isn't taken for one with no contacts" with scenarios {
   })
 }
 
+test "a trace crosses sealed files and the log" with scenarios {
+  with_store([district[2], "seal", district[0], district[3], "seal", district[1]], () => {
+    expect output("forward Ash").ends_with("2027-01-07 Dale\n{chain_to_dale}\n")
+    expect output("backward Dale").starts_with("2027-01-07 Ash\n{chain_to_dale}\n")
+    expect output("seal") == "sealed 1 movement\n"
+    expect output("seal") == "sealed 0 movements\n"
+  })
+}
+
+test "a sealed movement's reference is still taken" with scenarios {
+  with_store(["add W1 Ash Birch 2027-01-04", "seal"], () => {
+    expect output("add W1 Ash Birch 2027-01-04") == "added 0 movements, and skipped 1 repeat\n"
+    expect run_command("db add W1 Ash Cedar 2027-01-04").exit_code == 1
+  })
+}
+
+test "sealing removes the old log, but nobody else's files" with scenarios {
+  with_store(district, () => {
+    for name in ["notes", "202701.log", "000001.log.bak"] { write_file("db/{name}", "mine") }
+    expect read_file_bytes("db/000001.log") is not none
+    expect output("seal") == "sealed 4 movements\n"
+    expect read_file_bytes("db/000001.log") is none
+    for name in ["notes", "202701.log", "000001.log.bak"] {
+      expect read_file("db/{name}") == "mine"
+    }
+  })
+}
+
 // A store for commands to be interrupted in, or to race in.
-const history: List<Text> = ["add W1 Ash Birch 2027-01-04"]
-const reads: List<Text> = ["db list"]
+const history: List<Text> = ["add W1 Ash Birch 2027-01-04", "seal", "add W2 Birch Cedar 2027-01-05"]
+const reads: List<Text> = ["db list", "db list --by sender", "db list --by receiver"]
 
 table Action | command: Str {
   init       | "db init"
   add        | "db add W8 Cedar Dale 2027-01-08"
   add_rival  | "db add W8 Cedar Elm 2027-01-08"
+  seal       | "db seal"
   list       | "db list"
+  forward    | "db forward Ash"
 }
 
 test "two commands at once act as if one ran after the other" (first: Action, second: Action)
@@ -142,4 +173,8 @@ test "an interrupted init leaves a whole store or none" with scenarios {
 
 test "an interrupted add is made whole or not at all" with scenarios {
   with_store(history, () => check_all_or_nothing(Action.add.command, reads: reads))
+}
+
+test "an interrupted seal publishes both directions or neither" with scenarios {
+  with_store(history, () => check_all_or_nothing(Action.seal.command, reads: reads))
 }

@@ -5,12 +5,33 @@ import crc
 import io
 import ./checked
 import ./log { Log }
+import ./order { Order }
+import ./segment { Segment }
 
 pub const file_name = "manifest"
 
-pub data Manifest { log: Log = Log { number: 1 } }
+pub data Manifest {
+  log: Log = Log { number: 1 },
+  segments: List<Segment> = [],  // The oldest is first.
+  next_number: Size = 2,
+}
 
 Manifest is Bytes { is_saved = true }
+
+// Returns a number for new files. It's never one that a published file has had.
+pub fn Manifest.take_number(edit self) -> Size {
+  @next_number += 1
+  @next_number - 1
+}
+
+// Whether `name` is a log or a sealed file that the store had once, and no longer needs.
+pub fn Manifest.is_leftover(self, name: Str) -> Bool {
+  number = Size.of(name.cut('.').0.to_int() else return false) else return false
+  if number >= @next_number { return false }
+  if name == Log { number }.file_name() { return number != @log.number }
+  Order.all.any(order => name == segment.file_name(number, order))
+    and @segments.all(live => live.number != number)
+}
 
 // The file is a checksum of four bytes, and then the manifest.
 pub fn Manifest.load(folder: Path) -> Manifest {

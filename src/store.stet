@@ -1,4 +1,5 @@
-// A store is a folder with a manifest and a log. Commands that change it take turns.
+// A store is a folder with a manifest, a log and sealed segments. Commands that change it take
+// turns.
 import file_trees
 import io
 import ./contacts { Contacts }
@@ -8,6 +9,7 @@ import ./movement { Movement, Name, all_time }
 import ./order { Order }
 import ./query { Query }
 import ./search
+import ./segment { Segment }
 import ./view { View }
 
 pub type Refusal = no_store | folder_in_use | reference_in_use(Name) | unknown_property(Name)
@@ -21,8 +23,14 @@ pub fn Refusal.message(self) -> Text {
   }
 }
 
+// These affect speed, and never an answer.
+pub data Tuning {
+  block_size: Size = 64,  // How many movements are in each block of a sealed file.
+}
+
 pub type Store {
   folder: Path,
+  pub tuning: Tuning = Tuning {},
   lock: io.Lock,
   pub readonly manifest: Manifest,
   pub readonly logged: List<Movement>,
@@ -53,7 +61,19 @@ pub fn change<T: Owned, E>(folder: Path, make: fn(edit Store) -> T fails E) -> T
   // This is saved even if nothing changed, since the caller may be repeating a command that was
   // interrupted before its manifest was durable.
   store.manifest.save(folder)
+
+  // The change has been made, so this mustn't fail it. The next change will try again.
+  store.remove_leftovers() catch e {
+    io.print_error("movegraph: couldn't remove an unused file: {e}")
+  }
+
   outcome
+}
+
+fn Store.remove_leftovers(self) {
+  for name in io.list_names(@folder) {
+    if @manifest.is_leftover(name) { io.remove("{@folder}/{name}", durable: false) }
+  }
 }
 
 fn load(folder: Path, shared: Bool) -> Store {
@@ -64,10 +84,14 @@ fn load(folder: Path, shared: Bool) -> Store {
 }
 
 // A view stays valid after the store is dropped, so a slow reader needn't hold up a change.
-pub fn Store.view(self, order: Order) -> View { View(order, @logged) }
+pub fn Store.view(self, order: Order) -> View {
+  View.open(@folder, order, @manifest.segments, @logged)
+}
 
 pub fn Store.trace(self, query: Query) -> Contacts {
-  adjacency = @view(if query.direction is :forward { :sender } else { :receiver })
+  order: Order = if query.direction is :forward { :sender } else { :receiver }
+  segments = @manifest.segments.filter(segment => segment.summary.overlaps(query.window))
+  adjacency = View.open(@folder, order, segments, @logged)
   found = search.find_contacts(query, property => adjacency.find([property], query.window))
 
   // A mistyped name mustn't look like a farm that has had no contacts.
@@ -105,4 +129,21 @@ pub fn Store.add(edit self, take movements: List<Movement>) -> Size {
   @manifest.log.append(@folder, movements.map(movement => Entry.logged(movement)))
   @logged.append(movements)
   count
+}
+
+// Moves the logged movements into a new segment, and returns how many there were.
+pub fn Store.seal(edit self) -> Size {
+  var movements = replace(edit @logged, [])
+  if not movements.is_empty() {
+    number = @manifest.take_number()
+    @manifest.segments.push(
+      Segment.write(@folder, number, @tuning.block_size, (order, edit writer) => {
+        order.sort(edit movements)
+        for movement in movements { writer.add(movement) }
+      })
+    )
+  }
+
+  if @manifest.log.entry_count > 0 { @manifest.log = log.Log { number: @manifest.take_number() } }
+  movements.size
 }

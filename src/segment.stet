@@ -1,0 +1,57 @@
+// A segment is a set of movements, sealed into one file for each order: by sender for tracing
+// forward, by receiver for tracing backward, and by reference for finding one movement.
+import ./checked { Extent }
+import ./order { Order }
+import ./sealed_file { SealedFile, Writer }
+import ./summary { Summary }
+
+// The manifest's record of a segment. It has the index of every file, so that there's no way to
+// publish one file without the others.
+pub data Segment {
+  number: Size,
+  summary: Summary,
+  sender_index: Extent,
+  receiver_index: Extent,
+  reference_index: Extent,
+}
+
+// `fill` is called for each order, and has to add the same movements each time, in that order.
+pub fn Segment.write<E>(
+  folder: Path,
+  number: Size,
+  block_size: Size,
+  fill: fn(Order, edit Writer) fails E,
+) -> Segment {
+  (sender_index, summary) = write_file(folder, number, :sender, block_size, fill)
+  (receiver_index, received) = write_file(folder, number, :receiver, block_size, fill)
+  (reference_index, referenced) = write_file(folder, number, :reference, block_size, fill)
+  if received != summary or referenced != summary {
+    panic("a segment's files were given different movements")
+  }
+
+  Segment { number, summary, sender_index, receiver_index, reference_index }
+}
+
+fn write_file<E>(
+  folder: Path,
+  number: Size,
+  order: Order,
+  block_size: Size,
+  fill: fn(Order, edit Writer) fails E,
+) -> (Extent, Summary) {
+  var writer = Writer("{folder}/{file_name(number, order)}", order, block_size)
+  fill(order, edit writer)
+  writer.finish()
+}
+
+pub fn Segment.open(self, folder: Path, order: Order) -> SealedFile {
+  index = match order {
+    :sender => @sender_index
+    :receiver => @receiver_index
+    :reference => @reference_index
+  }
+
+  SealedFile.open("{folder}/{file_name(@number, order)}", order, index)
+}
+
+pub fn file_name(number: Size, order: Order) -> Text { "{number.zero_pad(6)}.by-{order.name}" }
