@@ -2,9 +2,10 @@
 import bytes { Bytes }
 import io
 import ./checked { Extent }
-import ./movement { Movement }
+import ./movement { Movement, Name }
 
-pub type Entry = logged(Movement)
+// A withdrawal here is of a movement that's earlier in the same log.
+pub type Entry = logged(Movement) | withdrawn(Name)
 
 Entry is Bytes { is_saved = true }
 
@@ -14,20 +15,22 @@ pub data Log { number: Size, entry_count: Size = 0, extent: Extent = Extent {} }
 
 pub fn Log.file_name(self) -> Text { "{@number.zero_pad(6)}.log" }
 
+// Returns the movements that were logged and not withdrawn.
 pub fn Log.replay(self, folder: Path) -> List<Movement> {
   if @entry_count == 0 { return [] }  // The first entry creates the file.
 
   file = io.open("{folder}/{@file_name()}")
   contents = checked.read(file, @extent)
-  var movements = List<Movement>(), at = 0
+  var movements = Map<Name, Movement>(), at = 0
   while at < contents.size {
     entry = bytes.try_decode_at<Entry>(contents, edit at) else fail checked.unreadable(file.name)
     match take entry {
-      :logged(movement) => movements.push(movement)
+      :logged(movement) => movements[movement.reference] = movement
+      :withdrawn(reference) => _ = movements.swap_remove(reference)
     }
   }
 
-  movements
+  movements.values()
 }
 
 // The entries are durable when this returns, but only count once the manifest has been saved.

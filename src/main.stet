@@ -20,10 +20,13 @@ type Command =
   | init  // create an empty store
   // log a movement, which arrived on the day that it left unless ARRIVED is given
   | add(reference: Name, sender: Name, receiver: Name, departed: time.Date, arrived: time.Date?)
-  | seal                           // move the logged movements into sealed files
-  | forward(farm: Name, Tracing)   // list the properties that the farm's stock could have reached
+  | withdraw(references: References)  // take back movements that never happened
+  | seal  // move the logged movements into sealed files
+  | forward(farm: Name, Tracing)  // list the properties that the farm's stock could have reached
   | backward(farm: Name, Tracing)  // list the properties whose stock could have reached the farm
-  | list(Listing)                  // print every movement as CSV
+  | list(Listing)  // print every movement as CSV
+
+type References = List<Name> where it.size > 0
 
 data Tracing {
   since: time.Date?,  // use only movements that left on or after this day
@@ -54,6 +57,11 @@ fn add(folder: Path, take movements: List<Movement>) {
   Console.print("added {added.with_noun("movement", "movements")}{repeats}")
 }
 
+fn withdraw(folder: Path, references: Set<Name>) {
+  store.change(folder, (edit opened) => opened.withdraw(references))
+  Console.print("withdrew {references.size.with_noun("movement", "movements")}")
+}
+
 fn seal(folder: Path) {
   sealed = store.change(folder, (edit opened) => opened.seal())
   Console.print("sealed {sealed.with_noun("movement", "movements")}")
@@ -79,6 +87,7 @@ fn run(folder: Path, command: Command) {
     :add(reference, sender, receiver, departed, arrived) => {
       add(folder, [Movement(reference, sender, receiver, departed, arrived else departed)])
     }
+    :withdraw(references) => withdraw(folder, Set.of(references))
     :seal => seal(folder)
     :forward(farm, options) => trace_farm(folder, :forward, farm, options)
     :backward(farm, options) => trace_farm(folder, :backward, farm, options)

@@ -149,6 +149,32 @@ test "sealing removes the old log, but nobody else's files" with scenarios {
   })
 }
 
+test "a withdrawn movement breaks its chains, whether it was logged or sealed" with scenarios {
+  with_store(district + [each("list", "seal")], () => {
+    expect output("withdraw W1 W1") == "withdrew 1 movement\n"
+    expect output("forward Ash --brief") == "2027-01-09 Dale\n"
+    expect output("backward Dale --brief") == "2027-01-07 Birch\n2027-01-09 Ash\n"
+    expect run_command("db withdraw W1") == refusal("no movement has the reference W1")
+  })
+}
+
+test "an unknown reference stops the whole withdrawal" with scenarios {
+  with_store(history, () => {
+    before = output("list")
+    expect run_command("db withdraw W1 W2 W9") == refusal("no movement has the reference W9")
+    expect output("list") == before
+  })
+}
+
+test "a movement is corrected by withdrawing it and adding it again" with scenarios {
+  with_store(["add W1 Ash Birch 2027-01-04", "seal", "withdraw W1"], () => {
+    for command in ["add W1 Ash Cedar 2027-01-05", "seal"] {
+      _ = output(command)
+      expect output("forward Ash --brief") == "2027-01-05 Cedar\n"
+    }
+  })
+}
+
 // A store for commands to be interrupted in, or to race in.
 const history: List<Text> = ["add W1 Ash Birch 2027-01-04", "seal", "add W2 Birch Cedar 2027-01-05"]
 const reads: List<Text> = ["db list", "db list --by sender", "db list --by receiver"]
@@ -157,6 +183,7 @@ table Action | command: Str {
   init       | "db init"
   add        | "db add W8 Cedar Dale 2027-01-08"
   add_rival  | "db add W8 Cedar Elm 2027-01-08"
+  withdraw   | "db withdraw W1 W2"
   seal       | "db seal"
   list       | "db list"
   forward    | "db forward Ash"
@@ -177,4 +204,8 @@ test "an interrupted add is made whole or not at all" with scenarios {
 
 test "an interrupted seal publishes both directions or neither" with scenarios {
   with_store(history, () => check_all_or_nothing(Action.seal.command, reads: reads))
+}
+
+test "an interrupted withdrawal is made whole or not at all" with scenarios {
+  with_store(history, () => check_all_or_nothing(Action.withdraw.command, reads: reads))
 }

@@ -1,6 +1,7 @@
 // A segment is a set of movements, sealed into one file for each order: by sender for tracing
 // forward, by receiver for tracing backward, and by reference for finding one movement.
 import ./checked { Extent }
+import ./movement { Name }
 import ./order { Order }
 import ./sealed_file { SealedFile, Writer }
 import ./summary { Summary }
@@ -13,6 +14,9 @@ pub data Segment {
   sender_index: Extent,
   receiver_index: Extent,
   reference_index: Extent,
+  // The references of the movements that are masked. A mask belongs to its segment, so it doesn't
+  // hide a later movement that has the same reference.
+  withdrawn: Set<Name> = Set(),
 }
 
 // `fill` is called for each order, and has to add the same movements each time, in that order.

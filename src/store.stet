@@ -12,13 +12,19 @@ import ./search
 import ./segment { Segment }
 import ./view { View }
 
-pub type Refusal = no_store | folder_in_use | reference_in_use(Name) | unknown_property(Name)
+pub type Refusal =
+  | no_store
+  | folder_in_use
+  | reference_in_use(Name)
+  | unknown_reference(Name)
+  | unknown_property(Name)
 
 pub fn Refusal.message(self) -> Text {
   match self {
     :no_store => "there's no store in that folder (init creates one)"
     :folder_in_use => "a new store needs an empty folder"
     :reference_in_use(reference) => "two different movements have the reference {reference}"
+    :unknown_reference(reference) => "no movement has the reference {reference}"
     :unknown_property(name) => "no movement is from or to {name}"
   }
 }
@@ -129,6 +135,32 @@ pub fn Store.add(edit self, take movements: List<Movement>) -> Size {
   @manifest.log.append(@folder, movements.map(movement => Entry.logged(movement)))
   @logged.append(movements)
   count
+}
+
+// Withdraws the movements that have these references, which all have to be in the store.
+pub fn Store.withdraw(edit self, references: Set<Name>) {
+  keys = references.map(reference => reference[..]).sorted()
+  var found = Set<Name>()
+  for edit segment in @manifest.segments {
+    for movement in View.open(@folder, :reference, [segment], []).find(keys, all_time) {
+      segment.withdrawn.add(movement.reference)
+      found.add(movement.reference)
+    }
+  }
+
+  var entries = List<Entry>()
+  for movement in @logged {
+    if not references.has(movement.reference) { continue }
+    entries.push(:withdrawn(movement.reference))
+    found.add(movement.reference)
+  }
+
+  for reference in references {
+    if not found.has(reference) { fail Refusal.unknown_reference(reference) }
+  }
+
+  @manifest.log.append(@folder, entries)
+  @logged.retain(movement => not references.has(movement.reference))
 }
 
 // Moves the logged movements into a new segment, and returns how many there were.

@@ -1,10 +1,18 @@
-// A store's movements in one order, as they were when the view was opened.
-import ./movement { Movement, Span }
+// A store's movements in one order, as they were when the view was opened. Sealed
+// movements are only read through a view, which leaves out those that have been withdrawn.
+import ./movement { Movement, Name, Span }
 import ./order { Order }
 import ./sealed_file { SealedFile }
 import ./segment { Segment }
 
-pub type View { order: Order, logged: List<Movement>, files: List<SealedFile> }
+pub type View { order: Order, logged: List<Movement>, files: List<MaskedFile> }
+
+type MaskedFile { sealed: SealedFile, withdrawn: Set<Name> }
+
+fn MaskedFile.mask(self, take movements: List<Movement>) -> List<Movement> {
+  movements.retain(movement => not @withdrawn.has(movement.reference))
+  movements
+}
 
 pub fn View.open(
   folder: Path,
@@ -13,13 +21,17 @@ pub fn View.open(
   take logged: List<Movement>,
 ) -> View {
   order.sort(edit logged)
-  View { order, logged, files: segments.map(segment => segment.open(folder, order)) }
+  files = segments.map(segment => {
+    MaskedFile { sealed: segment.open(folder, order), withdrawn: segment.withdrawn }
+  })
+
+  View { order, logged, files }
 }
 
 // Returns the movements within `window` that have one of the keys, which have to be sorted.
 pub fn View.find(self, keys: [Str], window: Span) -> List<Movement> {
   var found = List<Movement>()
-  for file in @files { found.append(file.find(keys, window)) }
+  for file in @files { found.append(file.mask(file.sealed.find(keys, window))) }
   for key in keys {
     first = @logged.partition_point(movement => @order.key(movement) < key)
     for movement in @logged[first..] {
@@ -54,8 +66,8 @@ pub fn View.each<E>(self, visit: fn(Movement) fails E) {
 fn View.refill(self, edit cursor: Cursor) -> Bool {
   while cursor.at == cursor.movements.size {
     file = @files[cursor.file else return false]
-    if cursor.next_block == file.block_count() { return false }
-    cursor.movements = file.read_block(cursor.next_block)
+    if cursor.next_block == file.sealed.block_count() { return false }
+    cursor.movements = file.mask(file.sealed.read_block(cursor.next_block))
     cursor.next_block += 1
     cursor.at = 0
   }

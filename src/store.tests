@@ -1,0 +1,96 @@
+import system { FakeDisk }
+import ./model { Farm, SmallDay, Trip }
+import ./movement { Span }
+
+with Fs, Disk, FileInfo, FileControl = FakeDisk.new()
+
+// Blocks this small make even a few movements cross their edges.
+const tiny = Tuning { block_size: 2 }
+
+fn change_db<T: Owned, E>(make: fn(edit Store) -> T fails E) -> T {
+  change("db", (edit opened) => {
+    opened.tuning = tiny
+    make(edit opened)
+  })
+}
+
+fn listed(view: View) -> List<Movement> {
+  var movements = List<Movement>()
+  view.each(movement => movements.push(movement))
+  movements
+}
+
+type Ticket = Int where 0 <= it <= 11
+type Batch = List<(Ticket, Trip)> where it.size <= 4
+type Step = add(Batch) | withdraw(Ticket) | seal
+type Steps = List<Step> where it.size <= 16
+
+// Takes a step in the store, and in a plain list of the movements that it should hold.
+fn take_step(step: Step, edit expected: List<Movement>) {
+  match step {
+    :add(batch) => {
+      movements = batch.map(((ticket, trip)) => trip.movement("W{ticket}"))
+      var after = copy expected
+      for movement in movements { after.push_unique(movement) }
+      if Set.of(after.map(movement => movement.reference)).size < after.size {
+        expect change_db((edit opened) => opened.add(movements)) fails :reference_in_use(_)
+      } else {
+        expect change_db((edit opened) => opened.add(movements)) == after.size - expected.size
+        expected = after
+      }
+    }
+    :withdraw(ticket) => {
+      reference: Name = "W{ticket}"
+      references = Set.of([reference])
+      if expected.any(movement => movement.reference == reference) {
+        change_db((edit opened) => opened.withdraw(references))
+        expected.retain(movement => movement.reference != reference)
+      } else {
+        expect change_db((edit opened) => opened.withdraw(references)) fails :unknown_reference(_)
+      }
+    }
+    :seal => _ = change_db((edit opened) => opened.seal())
+  }
+}
+
+fn check_listings(expected: [Movement]) {
+  opened = open("db")
+  expect listed(opened.view(:reference)) == expected.sorted_by(m => m.reference[..])
+  expect listed(opened.view(:sender))
+    == expected.sorted_by(m => (m.sender[..], m.departed, m.reference[..]))
+  expect listed(opened.view(:receiver))
+    == expected.sorted_by(m => (m.receiver[..], m.departed, m.reference[..]))
+}
+
+fn check_traces(expected: [Movement], farm: Name, window: Span) {
+  opened = open("db")
+  forward = Query { direction: :forward, farm, window }
+  if expected.all(movement => movement.sender != farm and movement.receiver != farm) {
+    expect opened.trace(forward) fails :unknown_property(_)
+    return
+  }
+
+  onward = opened.trace(forward)
+  sources = opened.trace(Query { ..forward, direction: :backward })
+  for other in Farm.all.map(other => other.name) {
+    if other == farm { continue }
+    expect onward.day(other) == model.earliest_contact(expected, farm, other, window)
+    expect sources.day(other) == model.earliest_contact(expected, other, farm, window)
+    expect (onward.chain(other) + sources.chain(other)).all(movement => expected.has(movement))
+  }
+}
+
+test "a store agrees with a plain list" (
+  steps: Steps,
+  farm: Farm,
+  since: SmallDay,
+  days: SmallDay,
+) {
+  create("db")
+  var expected = List<Movement>()
+  for step in steps {
+    take_step(step, edit expected)
+    check_listings(expected)
+    check_traces(expected, farm.name, Span { first: since, last: since + days })
+  }
+}
