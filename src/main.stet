@@ -22,6 +22,7 @@ type Command =
   | add(reference: Name, sender: Name, receiver: Name, departed: time.Date, arrived: time.Date?)
   | withdraw(references: References)  // take back movements that never happened
   | seal  // move the logged movements into sealed files
+  | merge  // merge the sealed files, and drop withdrawn movements
   | forward(farm: Name, Tracing)  // list the properties that the farm's stock could have reached
   | backward(farm: Name, Tracing)  // list the properties whose stock could have reached the farm
   | list(Listing)  // print every movement as CSV
@@ -67,6 +68,13 @@ fn seal(folder: Path) {
   Console.print("sealed {sealed.with_noun("movement", "movements")}")
 }
 
+fn merge(folder: Path) {
+  merged = store.change(folder, (edit opened) => opened.merge())
+  segments = merged.segments.with_noun("segment", "segments")
+  dropped = merged.dropped.with_noun("withdrawn movement", "withdrawn movements")
+  Console.print("merged {segments}, and dropped {dropped}")
+}
+
 fn trace_farm(folder: Path, direction: Direction, farm: Name, options: Tracing) {
   window = Span { first: first_day(options.since), last: last_day(options.until) }
   found = store.open(folder).trace(Query { direction, farm, window })
@@ -89,6 +97,7 @@ fn run(folder: Path, command: Command) {
     }
     :withdraw(references) => withdraw(folder, Set.of(references))
     :seal => seal(folder)
+    :merge => merge(folder)
     :forward(farm, options) => trace_farm(folder, :forward, farm, options)
     :backward(farm, options) => trace_farm(folder, :backward, farm, options)
     :list(options) => list(folder, options.order)

@@ -1,7 +1,7 @@
 // These tests run the real main on a simulated machine.
 import server/scenarios {
-  CommandResult, check_all_or_nothing, check_concurrent, read_file, read_file_bytes, run_command,
-  write_file,
+  CommandResult, check_all_or_nothing, check_concurrent, count_files_containing, read_file,
+  read_file_bytes, run_command, write_file,
 }
 
 const header = "reference,sender,receiver,departed,arrived\n"
@@ -175,8 +175,36 @@ test "a movement is corrected by withdrawing it and adding it again" with scenar
   })
 }
 
+test "a merge drops withdrawn movements from the disk, and changes no answer" with scenarios {
+  with_store([district[0], district[1], "seal", district[2], "seal", "withdraw W2"], () => {
+    questions = ["forward Ash", "backward Dale", "list"]
+    before = questions.map(question => output(question))
+    expect count_files_containing("Cedar") == 3
+    expect output("merge") == "merged 2 segments, and dropped 1 withdrawn movement\n"
+    expect count_files_containing("Cedar") == 0
+    expect questions.map(question => output(question)) == before
+    expect output("merge") == "merged 0 segments, and dropped 0 withdrawn movements\n"
+  })
+}
+
+test "a merge can leave nothing" with scenarios {
+  with_store([district[0], "seal", "withdraw W1", "merge"], () => {
+    expect output("list") == header
+    expect read_file_bytes("db/000004.by-sender") is none
+  })
+}
+
 // A store for commands to be interrupted in, or to race in.
-const history: List<Text> = ["add W1 Ash Birch 2027-01-04", "seal", "add W2 Birch Cedar 2027-01-05"]
+const history: List<Text> = [
+  "add W1 Ash Birch 2027-01-04",
+  "add W3 Ash Elm 2027-01-04",
+  "seal",
+  "add W4 Cedar Elm 2027-01-06",
+  "seal",
+  "withdraw W3",
+  "add W2 Birch Cedar 2027-01-05",
+]
+
 const reads: List<Text> = ["db list", "db list --by sender", "db list --by receiver"]
 
 table Action | command: Str {
@@ -185,6 +213,7 @@ table Action | command: Str {
   add_rival  | "db add W8 Cedar Elm 2027-01-08"
   withdraw   | "db withdraw W1 W2"
   seal       | "db seal"
+  merge      | "db merge"
   list       | "db list"
   forward    | "db forward Ash"
 }
@@ -208,4 +237,8 @@ test "an interrupted seal publishes both directions or neither" with scenarios {
 
 test "an interrupted withdrawal is made whole or not at all" with scenarios {
   with_store(history, () => check_all_or_nothing(Action.withdraw.command, reads: reads))
+}
+
+test "an interrupted merge loses nothing, and brings nothing back" with scenarios {
+  with_store(history, () => check_all_or_nothing(Action.merge.command, reads: reads))
 }

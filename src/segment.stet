@@ -48,6 +48,8 @@ fn write_file<E>(
   writer.finish()
 }
 
+pub fn Segment.live_count(self) -> Int { @summary.count - @withdrawn.size }
+
 pub fn Segment.open(self, folder: Path, order: Order) -> SealedFile {
   index = match order {
     :sender => @sender_index

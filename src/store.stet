@@ -78,7 +78,7 @@ pub fn change<T: Owned, E>(folder: Path, make: fn(edit Store) -> T fails E) -> T
 
 fn Store.remove_leftovers(self) {
   for name in io.list_names(@folder) {
-    if @manifest.is_leftover(name) { io.remove("{@folder}/{name}", durable: false) }
+    if @manifest.is_leftover(name) { io.remove("{@folder}/{name}") }
   }
 }
 
@@ -178,4 +178,31 @@ pub fn Store.seal(edit self) -> Size {
 
   if @manifest.log.entry_count > 0 { @manifest.log = log.Log { number: @manifest.take_number() } }
   movements.size
+}
+
+pub data Merged { segments: Size, dropped: Int }
+
+// Merges all the segments into one, and drops their withdrawn movements.
+pub fn Store.merge(edit self) -> Merged {
+  segments = @manifest.segments.size
+  dropped = @manifest.segments.sum(segment => segment.withdrawn.size)
+  if segments <= 1 and dropped == 0 { return Merged { segments: 0, dropped } }
+  @merge_from(0)
+  Merged { segments, dropped }
+}
+
+// Replaces the segments from position `first` on with one, or with none if it would be empty.
+fn Store.merge_from(edit self, first: Size) {
+  sources = @manifest.segments.split_off(first)
+  number = @manifest.take_number()
+  merged = Segment.write(@folder, number, @tuning.block_size, (order, edit writer) => {
+    View.open(@folder, order, sources, []).each(movement => writer.add(movement))
+  })
+
+  // The sources are about to be removed, so this is the last chance to notice a loss.
+  if merged.summary.count != sources.sum(source => source.live_count()) {
+    panic("a merge should keep just the movements that weren't withdrawn")
+  }
+
+  if merged.summary.count > 0 { @manifest.segments.push(merged) }
 }

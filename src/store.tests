@@ -22,7 +22,7 @@ fn listed(view: View) -> List<Movement> {
 
 type Ticket = Int where 0 <= it <= 11
 type Batch = List<(Ticket, Trip)> where it.size <= 4
-type Step = add(Batch) | withdraw(Ticket) | seal
+type Step = add(Batch) | withdraw(Ticket) | seal | merge
 type Steps = List<Step> where it.size <= 16
 
 // Takes a step in the store, and in a plain list of the movements that it should hold.
@@ -50,6 +50,7 @@ fn take_step(step: Step, edit expected: List<Movement>) {
       }
     }
     :seal => _ = change_db((edit opened) => opened.seal())
+    :merge => _ = change_db((edit opened) => opened.merge())
   }
 }
 
@@ -93,4 +94,17 @@ test "a store agrees with a plain list" (
     check_listings(expected)
     check_traces(expected, farm.name, Span { first: since, last: since + days })
   }
+}
+
+test "a view outlasts a merge that removes its files" (trips: List<Trip>) {
+  create("db")
+  movements = List.filled_by(trips.size, i => trips[i].movement("W{i.zero_pad(4)}"))
+  for half in [movements[..trips.size / 2], movements[trips.size / 2..]] {
+    _ = change_db((edit opened) => opened.add(half))
+    _ = change_db((edit opened) => opened.seal())
+  }
+
+  view = open("db").view(:reference)
+  _ = change_db((edit opened) => opened.merge())
+  expect listed(view) == movements
 }
