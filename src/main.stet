@@ -20,12 +20,15 @@ type Command =
   | init  // create an empty store
   // log a movement, which arrived on the day that it left unless ARRIVED is given
   | add(reference: Name, sender: Name, receiver: Name, departed: time.Date, arrived: time.Date?)
+  | import_csv(file: cli.FileOrDash)  // log every movement in a CSV file, or none if one is wrong
   | withdraw(references: References)  // take back movements that never happened
   | seal  // move the logged movements into sealed files
   | merge  // merge the sealed files, and drop withdrawn movements
   | forward(farm: Name, Tracing)  // list the properties that the farm's stock could have reached
   | backward(farm: Name, Tracing)  // list the properties whose stock could have reached the farm
   | list(Listing)  // print every movement as CSV
+
+Command is cli.Cli { import_csv as "import" }
 
 type References = List<Name> where it.size > 0
 
@@ -45,6 +48,11 @@ data Listing {
 }
 
 Listing is cli.Cli { order as "--by" }
+
+// Reads standard input if there's no file.
+fn read_csv(file: Path?) -> List<Movement> {
+  movement_csv.parse(io.reader_or_stdin(file).read_all())
+}
 
 fn add(folder: Path, take movements: List<Movement>) {
   given = movements.size
@@ -95,6 +103,7 @@ fn run(folder: Path, command: Command) {
     :add(reference, sender, receiver, departed, arrived) => {
       add(folder, [Movement(reference, sender, receiver, departed, arrived else departed)])
     }
+    :import_csv(file) => add(folder, read_csv(file.path()))
     :withdraw(references) => withdraw(folder, Set.of(references))
     :seal => seal(folder)
     :merge => merge(folder)
@@ -117,6 +126,7 @@ fn main() -> u8 {
   run(options.store.path(), options.command) catch failure {
     return match failure {
       Flaw(flaw) => complain(refused, flaw.message)
+      movement_csv.BadInput(bad) => complain(refused, bad.problem)
       store.Refusal(refusal) => complain(refused, refusal.message())
       checked.Damaged(damage) =>
         complain(file_trouble, "{damage.file} is damaged: {damage.problem}")

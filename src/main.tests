@@ -194,6 +194,47 @@ test "a merge can leave nothing" with scenarios {
   })
 }
 
+test "an import finds columns by their headings, and skips repeats" with scenarios {
+  with_store(["add W1 Ash Birch 2027-01-04"], () => {
+    write_file(
+      "in.csv",
+      """
+        \u{feff}sender,receiver,head,reference,departed,arrived\r
+        Ash,Birch,12,W1,2027-01-04,\r
+        Birch,"Tŷ Gwyn, Top",3,W2,2027-01-05,2027-01-06
+        """,
+    )
+    expect output("import in.csv") == "added 1 movement, and skipped 1 repeat\n"
+    expect output("forward Ash --brief") == "2027-01-04 Birch\n2027-01-06 Tŷ Gwyn, Top\n"
+  })
+}
+
+test "one bad row stops a whole import" with scenarios {
+  (row, message) = each(
+    ("W2,Ash,Birch,2027-01-04,2027-01-03", "a movement can't arrive before it leaves, on line 3"),
+    ("W2,Ash,Birch,2027-02-30,", "departed: must be a date, such as 2026-01-02, on line 3"),
+    (
+      "W2,Ash, Birch,2027-01-04,",
+      "receiver: can't be empty, have a control character, or begin or end with a space, on line 3",
+    ),
+    ("W2,Ash", "a row has a different number of cells than the header, on line 3"),
+    ("W1,Ash,Cedar,2027-01-04,", "two different movements have the reference W1"),
+  )
+
+  with_store([], () => {
+    input = "{header}W1,Ash,Birch,2027-01-04,\n{row}\n"
+    expect run_command("db import -", input: input) == refusal(message)
+    expect output("list") == header
+  })
+}
+
+test "an import needs every column" with scenarios {
+  with_store([], () => {
+    expect run_command("db import -", input: header.replace("arrived", "arival"))
+      == refusal("there's no column named arrived")
+  })
+}
+
 // A store for commands to be interrupted in, or to race in.
 const history: List<Text> = [
   "add W1 Ash Birch 2027-01-04",
@@ -241,4 +282,9 @@ test "an interrupted withdrawal is made whole or not at all" with scenarios {
 
 test "an interrupted merge loses nothing, and brings nothing back" with scenarios {
   with_store(history, () => check_all_or_nothing(Action.merge.command, reads: reads))
+}
+
+test "an interrupted import is made whole or not at all" with scenarios {
+  input = "{header}W8,Cedar,Dale,2027-01-08,\nW9,Dale,Elm,2027-01-09,\n"
+  with_store(history, () => check_all_or_nothing("db import -", input, reads))
 }
