@@ -29,9 +29,13 @@ pub fn Refusal.message(self) -> Text {
   }
 }
 
+type SegmentLimit = Int where it >= 1
+
 // These affect speed, and never an answer.
 pub data Tuning {
-  block_size: Size = 64,  // How many movements are in each block of a sealed file.
+  block_size: Size = 64,            // How many movements are in each block of a sealed file.
+  max_log_entries: Size = 10_000,   // Every command reads the whole log.
+  max_segments: SegmentLimit = 16,  // A trace keeps a file open for each, and searches them all.
 }
 
 pub type Store {
@@ -132,8 +136,13 @@ pub fn Store.add(edit self, take movements: List<Movement>) -> Size {
 
   movements.retain(movement => not stored.has(movement.reference))
   count = movements.size
-  @manifest.log.append(@folder, movements.map(movement => Entry.logged(movement)))
+  fits_in_log = @manifest.log.entry_count + count <= @tuning.max_log_entries
+  if fits_in_log {
+    @manifest.log.append(@folder, movements.map(movement => Entry.logged(movement)))
+  }
+
   @logged.append(movements)
+  if not fits_in_log { _ = @seal() }
   count
 }
 
@@ -177,7 +186,23 @@ pub fn Store.seal(edit self) -> Size {
   }
 
   if @manifest.log.entry_count > 0 { @manifest.log = log.Log { number: @manifest.take_number() } }
+  if @manifest.segments.size > @tuning.max_segments {
+    @merge_from(first_to_merge(@manifest.segments.map(segment => segment.live_count())))
+  }
+
   movements.size
+}
+
+// Chooses which of the newest segments to merge, given all their sizes. A segment is left alone
+// while it's larger than all the newer ones together, so that a movement is seldom rewritten.
+fn first_to_merge(sizes: [Int]) -> Size {
+  require sizes.size >= 2
+
+  for at in 0..sizes.size - 2 {
+    if sizes[at] <= sizes[at + 1..].sum() { return at }
+  }
+
+  sizes.size - 2
 }
 
 pub data Merged { segments: Size, dropped: Int }

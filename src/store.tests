@@ -4,8 +4,8 @@ import ./movement { Span }
 
 with Fs, Disk, FileInfo, FileControl = FakeDisk.new()
 
-// Blocks this small make even a few movements cross their edges.
-const tiny = Tuning { block_size: 2 }
+// With these, even a few movements fill blocks, and set off seals and merges.
+const tiny = Tuning { block_size: 2, max_log_entries: 4, max_segments: 2 }
 
 fn change_db<T: Owned, E>(make: fn(edit Store) -> T fails E) -> T {
   change("db", (edit opened) => {
@@ -107,4 +107,63 @@ test "a view outlasts a merge that removes its files" (trips: List<Trip>) {
   view = open("db").view(:reference)
   _ = change_db((edit opened) => opened.merge())
   expect listed(view) == movements
+}
+
+test first_to_merge {
+  [1, 1, 1, 1]    => 0
+  [100, 2, 1, 1]  => 1
+  [100, 10, 2, 1] => 2
+  [1, 100]        => 0
+}
+
+// Three movements for each batch, on its own day.
+fn batch(day: SmallDay) -> List<Movement> {
+  List.filled_by(3, i => {
+    Trip { sender: :ash, receiver: Farm.all[i + 1], departed: day, days: 0 }.movement("W{day}.{i}")
+  })
+}
+
+test "the log and the number of segments stay within their limits" {
+  create("db")
+  for day in 0..8 {
+    _ = change_db((edit opened) => opened.add(batch(day)))
+    store = open("db")
+    Manifest { log, segments, .. } = store.manifest
+    expect log.entry_count <= 4 and segments.size <= 2
+    expect io.list_names("db").size == 1 + min(log.entry_count, 1) + 3 * segments.size
+  }
+}
+
+test "a trace doesn't open a segment whose dates are outside its window" {
+  create("db")
+  for day in [1, 5] {
+    _ = change_db((edit opened) => opened.add(batch(day)))
+    _ = change_db((edit opened) => opened.seal())
+  }
+
+  io.remove("db/000002.by-sender")
+  query = Query { direction: :forward, farm: "ash", window: Span { first: 2, last: 5 } }
+  expect open("db").trace(query).day("birch") == 5
+  opened = open("db")
+  expect opened.trace(Query { ..query, window: all_time }) fails io.Error { reason: :missing, .. }
+}
+
+test "an add that seals and merges is all or nothing, wherever the power fails" {
+  create("db")
+  for day in 0..5 { _ = change_db((edit opened) => opened.add(batch(day))) }
+  before = listed(open("db").view(:reference))
+  expect open("db").manifest.segments.size == 2
+
+  changes_before_cut = each(0..=70)
+  Disk.power_loss_after = changes_before_cut
+  was_acknowledged = (change_db((edit opened) => opened.add(batch(5))) catch _ { 0 }) == 3
+  expect was_acknowledged or changes_before_cut < 70  // So every point has been tried.
+  Disk.restart(each(0..3))
+
+  is_made = listed(open("db").view(:reference)) != before
+  expect is_made or not was_acknowledged
+  check_listings(if is_made { before + batch(5) } else { before })
+  if is_made {
+    expect open("db").manifest.segments.size < 3 and open("db").logged.is_empty()
+  }
 }
