@@ -8,7 +8,7 @@ import ./movement { Day, Flaw, Movement, Name, Span, all_time }
 import ./movement_csv
 import ./order { Order }
 import ./query { Direction, Query }
-import ./report
+import ./report { movement_count }
 import ./store
 
 // Stores movements of livestock, and traces the contacts between properties.
@@ -27,6 +27,8 @@ type Command =
   | forward(farm: Name, Tracing)  // list the properties that the farm's stock could have reached
   | backward(farm: Name, Tracing)  // list the properties whose stock could have reached the farm
   | list(Listing)  // print every movement as CSV
+  | status  // list the segments, with their dates
+  | verify  // check every file, and that both directions have the same movements
 
 Command is cli.Cli { import_csv as "import" }
 
@@ -63,17 +65,17 @@ fn add(folder: Path, take movements: List<Movement>) {
     ""
   }
 
-  Console.print("added {added.with_noun("movement", "movements")}{repeats}")
+  Console.print("added {movement_count(added)}{repeats}")
 }
 
 fn withdraw(folder: Path, references: Set<Name>) {
   store.change(folder, (edit opened) => opened.withdraw(references))
-  Console.print("withdrew {references.size.with_noun("movement", "movements")}")
+  Console.print("withdrew {movement_count(references.size)}")
 }
 
 fn seal(folder: Path) {
   sealed = store.change(folder, (edit opened) => opened.seal())
-  Console.print("sealed {sealed.with_noun("movement", "movements")}")
+  Console.print("sealed {movement_count(sealed)}")
 }
 
 fn merge(folder: Path) {
@@ -110,6 +112,14 @@ fn run(folder: Path, command: Command) {
     :forward(farm, options) => trace_farm(folder, :forward, farm, options)
     :backward(farm, options) => trace_farm(folder, :backward, farm, options)
     :list(options) => list(folder, options.order)
+    :status => {
+      status = report.status(store.open(folder))
+      Console.print(status)
+    }
+    :verify => {
+      count = store.open(folder).verify()
+      Console.print("verified {movement_count(count)}")
+    }
   }
 }
 

@@ -235,6 +235,68 @@ test "an import needs every column" with scenarios {
   })
 }
 
+test "status lists each segment with its dates" with scenarios {
+  with_store(history, () => {
+    expect output("status") == """
+      segment 2: 2 movements from 2027-01-04 to 2027-01-04, 1 withdrawn
+      segment 4: 1 movement from 2027-01-06 to 2027-01-06, 0 withdrawn
+      log: 1 movement
+
+      """
+    expect output("verify") == "verified 3 movements\n"
+  })
+}
+
+const history_files: List<Text> = [
+  "db/manifest",
+  "db/000005.log",
+  "db/000002.by-sender",
+  "db/000002.by-receiver",
+  "db/000002.by-reference",
+  "db/000004.by-sender",
+]
+
+type HistoryFile = Int where 0 <= it < 6
+
+// Changes one byte of a file, or cuts the file there.
+test "damage is reported, and never changes an answer" (file: HistoryFile, position: u16, flip: u8)
+    with scenarios {
+  with_store(history, () => {
+    questions = ["forward Ash", "backward Elm", "list"]
+    answers = questions.map(question => output(question))
+
+    path = history_files[file]
+    var contents = read_file_bytes(path) else panic("the history writes this file")
+    at = Int(position) % contents.size
+    if flip == 0 { contents.truncate(at) } else { contents[at] ^= flip }
+    write_file(path, contents)
+
+    for command in ["verify", "merge"] {
+      outcome = run_command("db {command}")
+      expect outcome.exit_code == 3 and outcome.stderr.contains("{path} is damaged")
+    }
+
+    for i, question in questions {
+      outcome = run_command("db {question}")
+      expect if outcome.exit_code == 0 {
+        outcome.stdout == answers[i]
+      } else {
+        outcome.exit_code == 3
+      }
+    }
+  })
+}
+
+test "a whole file in the wrong place is damage too" with scenarios {
+  with_store(history, () => {
+    write_file("db/000004.by-receiver", read_file_bytes("db/000004.by-sender") else [])
+    expect run_command("db backward Elm") == CommandResult {
+      exit_code: 3,
+      stderr: "movegraph: db/000004.by-receiver is damaged: a checksum doesn't match\n",
+    }
+  })
+}
+
 // A store for commands to be interrupted in, or to race in.
 const history: List<Text> = [
   "add W1 Ash Birch 2027-01-04",
@@ -246,7 +308,7 @@ const history: List<Text> = [
   "add W2 Birch Cedar 2027-01-05",
 ]
 
-const reads: List<Text> = ["db list", "db list --by sender", "db list --by receiver"]
+const reads: List<Text> = ["db list", "db list --by sender", "db list --by receiver", "db verify"]
 
 table Action | command: Str {
   init       | "db init"

@@ -1,6 +1,7 @@
 // What the commands print for people.
 import ./contacts { Contacts }
 import ./movement { Movement, date_of }
+import ./store { Store }
 
 pub fn print_contacts<E>(found: Contacts, with_chains: Bool, print: fn([u8]) fails E) {
   for (day, property) in found.list() {
@@ -14,3 +15,19 @@ fn chain_line(movement: Movement) -> Text {
   Movement { reference, sender, receiver, departed, arrived } = movement
   "  {reference}: {sender} -> {receiver}, left {date_of(departed)}, arrived {date_of(arrived)}\n"
 }
+
+pub fn status(store: Store) -> Text {
+  var lines = ""
+  for segment in store.manifest.segments {
+    lines.add("segment {segment.number}: {movement_count(segment.summary.count)}")
+    if segment.summary.span is some(span) {
+      lines.add(" from {date_of(span.first)} to {date_of(span.last)}")
+    }
+
+    lines.add(", {segment.withdrawn.size} withdrawn\n")
+  }
+
+  lines + "log: {movement_count(store.logged.size)}"
+}
+
+pub fn movement_count(count: Int) -> Text { count.with_noun("movement", "movements") }

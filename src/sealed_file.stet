@@ -83,6 +83,8 @@ pub fn SealedFile.open(path: Path, order: Order, index: Extent) -> SealedFile {
   SealedFile { file, order, blocks }
 }
 
+pub fn SealedFile.name(self) -> Str { @file.name }
+
 pub fn SealedFile.block_count(self) -> Size { @blocks.size }
 
 pub fn SealedFile.read_block(self, at: Size) -> List<Movement> {

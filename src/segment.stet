@@ -1,6 +1,6 @@
 // A segment is a set of movements, sealed into one file for each order: by sender for tracing
 // forward, by receiver for tracing backward, and by reference for finding one movement.
-import ./checked { Extent }
+import ./checked { Damaged, Extent }
 import ./movement { Name }
 import ./order { Order }
 import ./sealed_file { SealedFile, Writer }
@@ -61,3 +61,18 @@ pub fn Segment.open(self, folder: Path, order: Order) -> SealedFile {
 }
 
 pub fn file_name(number: Size, order: Order) -> Text { "{number.zero_pad(6)}.by-{order.name}" }
+
+// Reads the whole of every file, and checks that each has the movements that were sealed.
+pub fn Segment.verify(self, folder: Path) {
+  for order in Order.all {
+    file = @open(folder, order)
+    var summary = Summary {}
+    for at in 0..file.block_count() {
+      for movement in file.read_block(at) { summary.add(movement) }
+    }
+
+    if summary != @summary {
+      fail Damaged { file: file.name(), problem: "its movements aren't the ones that were sealed" }
+    }
+  }
+}

@@ -116,6 +116,13 @@ fn Store.has_property(self, name: Str) -> Bool {
   [Order.sender, :receiver].any(order => not @view(order).find([name], all_time).is_empty())
 }
 
+// Checks the sealed files, and returns how many movements the store has. Opening the store has
+// already checked the manifest and the log.
+pub fn Store.verify(self) -> Int {
+  for segment in @manifest.segments { segment.verify(@folder) }
+  @logged.size + @manifest.segments.sum(segment => segment.live_count())
+}
+
 // Returns how many of the movements are new. An exact repeat is ignored, so it's safe to try again.
 pub fn Store.add(edit self, take movements: List<Movement>) -> Size {
   movements.sort_by(movement => movement.reference[..])

@@ -163,7 +163,5 @@ test "an add that seals and merges is all or nothing, wherever the power fails" 
   is_made = listed(open("db").view(:reference)) != before
   expect is_made or not was_acknowledged
   check_listings(if is_made { before + batch(5) } else { before })
-  if is_made {
-    expect open("db").manifest.segments.size < 3 and open("db").logged.is_empty()
-  }
+  if is_made { expect open("db").manifest.segments.size == 1 }  // It did merge.
 }
