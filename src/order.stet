@@ -16,6 +16,10 @@ pub fn Order.rank(self, movement: Movement) -> (Str, Int, Str) {
   (@key(movement), movement.departed, movement.reference)
 }
 
+// Sorts by rank. Stable sorts on one part at a time are much faster than comparing whole ranks.
 pub fn Order.sort(self, edit movements: [Movement]) {
-  movements.sort_by(movement => @rank(movement))
+  movements.sort_by(movement => movement.reference[..])
+  if self is :reference { return }
+  movements.sort_by_int(movement => movement.departed)
+  movements.sort_by(movement => @key(movement)[..])
 }

@@ -125,23 +125,7 @@ pub fn Store.verify(self) -> Int {
 
 // Returns how many of the movements are new. An exact repeat is ignored, so it's safe to try again.
 pub fn Store.add(edit self, take movements: List<Movement>) -> Size {
-  movements.sort_by(movement => movement.reference[..])
-  movements.dedup()
-  for i in 1..movements.size {
-    reference = movements[i].reference
-    if reference == movements[i - 1].reference { fail Refusal.reference_in_use(reference) }
-  }
-
-  references = movements.map(movement => movement.reference[..])
-  found = @view(:reference).find(references, all_time)
-  stored = Map.of(found, movement => (movement.reference, movement))
-  for movement in movements {
-    if stored.get(movement.reference) is some(earlier) and earlier != movement {
-      fail Refusal.reference_in_use(movement.reference)
-    }
-  }
-
-  movements.retain(movement => not stored.has(movement.reference))
+  @drop_repeats(edit movements)
   count = movements.size
   fits_in_log = @manifest.log.entry_count + count <= @tuning.max_log_entries
   if fits_in_log {
@@ -151,6 +135,28 @@ pub fn Store.add(edit self, take movements: List<Movement>) -> Size {
   @logged.append(movements)
   if not fits_in_log { _ = @seal() }
   count
+}
+
+// Leaves one of each movement that the store doesn't have. Fails if a reference would name two.
+fn Store.drop_repeats(self, edit movements: List<Movement>) {
+  Order.reference.sort(edit movements)
+  movements.dedup()
+  for i in 1..movements.size {
+    reference = movements[i].reference
+    if reference == movements[i - 1].reference { fail Refusal.reference_in_use(reference) }
+  }
+
+  references = movements.map(movement => movement.reference[..])
+  var is_repeat = List.filled(movements.size, false)
+  for stored in @view(:reference).find(references, all_time) {
+    at = references.partition_point(reference => reference < stored.reference)
+    if stored != movements[at] { fail Refusal.reference_in_use(stored.reference) }
+    is_repeat[at] = true
+  }
+
+  for at, movement in take replace(edit movements, []) {
+    if not is_repeat[at] { movements.push(movement) }
+  }
 }
 
 // Withdraws the movements that have these references, which all have to be in the store.
