@@ -9,3 +9,23 @@ diff - out <<END
 reference,sender,receiver,departed,arrived
 W1,Ash Farm,Birch,2027-01-04,2027-01-05
 END
+
+# Four writers at once, each of which also seals, merges and traces.
+writers=
+for writer in a b c d; do
+  (
+    for n in 1 2 3 4 5; do
+      "$PROGRAM" db add "$writer$n" Birch "Farm $writer$n" 2027-01-06
+      "$PROGRAM" db seal
+      "$PROGRAM" db forward 'Ash Farm' > "trace-$writer"
+      grep -qx "2027-01-06 Farm $writer$n" "trace-$writer"
+      "$PROGRAM" db merge
+    done > /dev/null
+  ) &
+  writers="$writers $!"
+done
+for writer in $writers; do wait "$writer"; done
+test "$("$PROGRAM" db verify)" = 'verified 21 movements'
+
+# A store can be listed into itself without the two commands waiting for each other.
+test "$("$PROGRAM" db list | "$PROGRAM" db import -)" = 'added 0 movements, and skipped 21 repeats'
