@@ -11,12 +11,44 @@ pub type Contacts {
   pub readonly steps: List<Step> = [],
   earliest: Map<Name, Size> = Map(),  // For each property, the step with its earliest contact.
 }
+  claim every at in 0..@steps.size { is_sound(@query, @steps, at) }
+  claim every property, at in @earliest {
+    at < @steps.size and @query.direction.far(@steps[at].movement) == property
+  }
+
+// Whether `movement` can come next after the step `previous`, or first if that's none.
+pub spec fn can_follow(query: Query, steps: [Step], previous: Size?, movement: Movement) -> Bool {
+  direction = query.direction
+  query.window.covers(movement.span()) and match previous {
+    none => direction.near(movement) == query.farm
+    some(at) => at < steps.size
+      and direction.near(movement) == direction.far(steps[at].movement)
+      and direction.start(movement) >= direction.end(steps[at].movement)
+  }
+}
+
+// A contact is made when the stock ends its journey. Going backward, that's at the farm.
+pub spec fn contact_by(query: Query, steps: [Step], previous: Size?, movement: Movement) -> Day {
+  if query.direction is :backward and previous is some(at) and at < steps.size {
+    steps[at].contact
+  } else {
+    movement.arrived
+  }
+}
+
+spec fn is_sound(query: Query, steps: [Step], at: Int) -> Bool {
+  Step { movement, previous, contact } = steps.get(at) else return false
+  (previous is not some(before) or before < at)
+    and can_follow(query, steps, previous, movement)
+    and contact == contact_by(query, steps, previous, movement)
+}
 
 pub fn Contacts.new(query: Query) -> Contacts { Contacts { query } }
 
 // Extends the chain at step `previous`, or begins one at the farm. Returns the new step.
 pub fn Contacts.add(edit self, take movement: Movement, previous: Size?) -> Size {
-  // A contact is made when the stock ends its journey. Going backward, that's at the farm.
+  proved require can_follow(@query, @steps, previous, movement)
+
   contact = if @query.direction is :backward and previous is some(at) {
     @steps[at].contact
   } else {
@@ -35,8 +67,34 @@ pub fn Contacts.day(self, property: Str) -> Day? { @steps[try @earliest.get(prop
 
 // Returns the movements that make the property's earliest contact, in the order of travel.
 pub fn Contacts.chain(self, property: Str) -> List<Movement> {
+  // The chain is one that stock could have taken, and it arrives on the day that's reported.
+  claim if @day(property) is some(day) {
+    @query.is_contact(result, property) and result[result.size - 1].arrived == day
+  }
+
+  spec direction = @query.direction
   var chain = List<Movement>(), next: Size? = @earliest.get(property)
   while next is some(at) {
+    invariant next is not some(step) or step < @steps.size
+    invariant if chain.is_empty() {
+      next == @earliest.get(property)
+    } else {
+      direction.far(chain[0]) == property
+        and can_follow(@query, @steps, next, chain[chain.size - 1])
+        and @day(property)
+          == if direction is :forward {
+            chain[0].arrived
+          } else {
+            contact_by(@query, @steps, next, chain[chain.size - 1])
+          }
+    }
+
+    invariant every link in chain { @query.window.covers(link.span()) }
+    invariant every i in 1..chain.size {
+      direction.far(chain[i]) == direction.near(chain[i - 1])
+        and direction.end(chain[i]) <= direction.start(chain[i - 1])
+    }
+
     chain.push(@steps[at].movement)
     next = @steps[at].previous
   }

@@ -9,6 +9,24 @@ pub type Direction = forward | backward
 // Only movements that both left and arrived within `window` count.
 pub data Query { direction: Direction, farm: Name, window: Span }
 
+// Each movement leaves from where the one before it arrived, and not before that one arrived.
+pub spec fn is_chain(chain: [Movement]) -> Bool {
+  chain.size > 0 and every i in 1..chain.size {
+    chain[i].sender == chain[i - 1].receiver and chain[i].departed >= chain[i - 1].arrived
+  }
+}
+
+// Whether `chain` is a contact between the farm and `property`. The claims about traces rest on
+// this, so it's written without the mirroring below.
+pub spec fn Query.is_contact(self, chain: [Movement], property: Str) -> Bool {
+  is_chain(chain)
+    and chain.all(link => @window.first <= link.departed and link.arrived <= @window.last)
+    and match @direction {
+      :forward => chain[0].sender == @farm and chain[chain.size - 1].receiver == property
+      :backward => chain[0].sender == property and chain[chain.size - 1].receiver == @farm
+    }
+}
+
 // The end of a movement that a trace comes to first.
 pub fn Direction.near(self, movement: Movement) -> read Name {
   if self is :forward { movement.sender } else { movement.receiver }
@@ -27,4 +45,9 @@ pub fn Direction.start(self, movement: Movement) -> Int {
 // When a trace comes to a movement's far end, in its own time.
 pub fn Direction.end(self, movement: Movement) -> Int {
   if self is :forward { movement.arrived } else { -movement.departed }
+}
+
+// Whether a trace that's at `property` could take `movement`, if it were in time.
+pub fn Query.leads_from(self, property: Str, movement: Movement) -> Bool {
+  @direction.near(movement) == property and @window.covers(movement.span())
 }

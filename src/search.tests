@@ -1,6 +1,6 @@
 import random
 import ./model { Farm, SmallDay, Trip }
-import ./movement { Day, Span, all_time }
+import ./movement { Day, Name, Span, all_time }
 import ./query { Direction }
 
 fn trace_list(movements: [Movement], query: Query) -> Contacts {
