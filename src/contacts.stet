@@ -1,6 +1,6 @@
 // The answer to a trace: each property's earliest contact, and a chain of movements that makes it.
 import ./movement { Day, Movement, Name }
-import ./query { Query }
+import ./query { Answers, Query }
 
 // A chain, as its movement that's farthest from the farm and the step that has the rest. Chains
 // share their steps, so they take no more memory than the movements do.
@@ -10,6 +10,7 @@ pub type Contacts {
   pub readonly query: Query,
   pub readonly steps: List<Step> = [],
   earliest: Map<Name, Size> = Map(),  // For each property, the step with its earliest contact.
+  pub answers: ProofOnly<Answers> = proof_only(Answers()),
 }
   claim every at in 0..@steps.size { is_sound(@query, @steps, at) }
   claim every property, at in @earliest {
@@ -48,6 +49,11 @@ pub fn Contacts.new(query: Query) -> Contacts { Contacts { query } }
 // Extends the chain at step `previous`, or begins one at the farm. Returns the new step.
 pub fn Contacts.add(edit self, take movement: Movement, previous: Size?) -> Size {
   proved require can_follow(@query, @steps, previous, movement)
+  spec made = contact_by(old @query, old @steps, previous, old movement)
+  claim @query == old @query and result == old @steps.size
+  claim @steps == old @steps + [Step { movement, previous, contact: made }]
+  claim @is_reached_by(@query.direction.far(movement), made)
+  claim @keeps_contacts(old self)
 
   contact = if @query.direction is :backward and previous is some(at) {
     @steps[at].contact
@@ -64,6 +70,17 @@ pub fn Contacts.add(edit self, take movement: Movement, previous: Size?) -> Size
 
 // Returns the day of the property's earliest contact, or none if it has had none.
 pub fn Contacts.day(self, property: Str) -> Day? { @steps[try @earliest.get(property)].contact }
+
+pub spec fn Contacts.is_reached_by(self, property: Str, deadline: Int) -> Bool {
+  @day(property) is some(day) and day <= deadline
+}
+
+// Whether no contact has been lost since `before`, or has become later.
+pub spec fn Contacts.keeps_contacts(self, before: Contacts) -> Bool {
+  every property: Name {
+    if before.day(property) is some(day) { @is_reached_by(property, day) }
+  }
+}
 
 // Returns the movements that make the property's earliest contact, in the order of travel.
 pub fn Contacts.chain(self, property: Str) -> List<Movement> {
@@ -105,6 +122,8 @@ pub fn Contacts.chain(self, property: Str) -> List<Movement> {
 
 // Returns each property with the day of its contact, by day and then by name.
 pub fn Contacts.list(self) -> List<(Day, Name)> {
+  claim every property: Name, day: Day { result.has((day, property)) == (@day(property) == day) }
+
   var listed = @earliest.map((property, step) => (@steps[step].contact, property))
   listed.sort()
   listed

@@ -27,6 +27,16 @@ pub spec fn Query.is_contact(self, chain: [Movement], property: Str) -> Bool {
     }
 }
 
+// What a trace was given for each property that it asked about. This only exists in proofs.
+pub type Answers = SpecMap<Name, List<Movement>>
+
+// Whether the store could have this movement, for all that a trace has been told: either it was in
+// an answer, or the trace never asked the question that would have turned it up.
+pub spec fn could_be_stored(answers: Answers, direction: Direction, movement: Movement) -> Bool {
+  asked = if direction is :forward { movement.sender } else { movement.receiver }
+  answers.get(asked) is not some(answer) or answer.has(movement)
+}
+
 // The end of a movement that a trace comes to first.
 pub fn Direction.near(self, movement: Movement) -> read Name {
   if self is :forward { movement.sender } else { movement.receiver }
