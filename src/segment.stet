@@ -1,5 +1,6 @@
 // A segment is a set of movements, sealed into one file for each order: by sender for tracing
 // forward, by receiver for tracing backward, and by reference for finding one movement.
+import io
 import ./checked { Damaged, Extent }
 import ./movement { Name }
 import ./order { Order }
@@ -26,6 +27,9 @@ pub fn Segment.write<E>(
   block_size: Size,
   fill: fn(Order, edit Writer) fails E,
 ) -> Segment {
+  // A segment can't be published until all three of its files are on the disk.
+  claim if succeeds { io.File.sync.calls.size >= 3 and io.File.sync never failed }
+
   (sender_index, summary) = write_file(folder, number, :sender, block_size, fill)
   (receiver_index, received) = write_file(folder, number, :receiver, block_size, fill)
   (reference_index, referenced) = write_file(folder, number, :reference, block_size, fill)

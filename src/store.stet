@@ -65,6 +65,11 @@ pub fn open(folder: Path) -> Store { load(folder, shared: true) }
 
 // Publishes all that `make` does to the store, or nothing if it fails.
 pub fn change<T: Owned, E>(folder: Path, make: fn(edit Store) -> T fails E) -> T {
+  claim if succeeds { Manifest.save returned _ }
+
+  // The files that a change replaces stay until their replacements have been published.
+  claim before Store.remove_leftovers(_) { Manifest.save returned _ }
+
   var store = load(folder, shared: false)
   outcome = make(edit store)
 
