@@ -26,11 +26,21 @@ pub fn Manifest.take_number(edit self) -> Size {
 
 // Whether `name` is a log or a sealed file that the store had once, and no longer needs.
 pub fn Manifest.is_leftover(self, name: Str) -> Bool {
-  number = Size.of(name.cut('.').0.to_int() else return false) else return false
+  number = number_in(name) else return false
   if number >= @next_number { return false }
   if name == Log { number }.file_name() { return number != @log.number }
+  is_sealed_file(name, number) and @segments.all(live => live.number != number)
+}
+
+// Whether `name` is a sealed file that was written after this manifest.
+pub fn Manifest.is_unpublished(self, name: Str) -> Bool {
+  number_in(name) is some(number) and number >= @next_number and is_sealed_file(name, number)
+}
+
+fn number_in(name: Str) -> Size? { Size.of(try name.cut('.').0.to_int()) }
+
+fn is_sealed_file(name: Str, number: Size) -> Bool {
   Order.all.any(order => name == segment.file_name(number, order))
-    and @segments.all(live => live.number != number)
 }
 
 // The file is a checksum of four bytes, and then the manifest.

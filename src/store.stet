@@ -71,18 +71,33 @@ pub fn change<T: Owned, E>(folder: Path, make: fn(edit Store) -> T fails E) -> T
   claim before Store.remove_leftovers(_) { Manifest.save returned _ }
 
   var store = load(folder, shared: false)
-  outcome = make(edit store)
+
+  // A seal or a merge that stops part way may have filled the disk. If it fails, its files are
+  // removed at once, and if it's killed, the next change removes them.
+  published = copy store.manifest
+  remove_unpublished(folder, published)
+  outcome = make(edit store) catch failure {
+    remove_unpublished(folder, published) catch e { warn_not_removed(e) }
+    fail failure
+  }
 
   // This is saved even if nothing changed, since the caller may be repeating a command that was
   // interrupted before its manifest was durable.
   store.manifest.save(folder)
 
   // The change has been made, so this mustn't fail it. The next change will try again.
-  store.remove_leftovers() catch e {
-    io.print_error("movegraph: couldn't remove an unused file: {e}")
-  }
-
+  store.remove_leftovers() catch e { warn_not_removed(e) }
   outcome
+}
+
+fn warn_not_removed(error: io.Error) {
+  io.print_error("movegraph: couldn't remove an unused file: {error}")
+}
+
+fn remove_unpublished(folder: Path, published: Manifest) {
+  for name in io.list_names(folder) {
+    if published.is_unpublished(name) { io.remove("{folder}/{name}") }
+  }
 }
 
 fn Store.remove_leftovers(self) {

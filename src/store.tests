@@ -165,3 +165,24 @@ test "an add that seals and merges is all or nothing, wherever the power fails" 
   check_listings(if is_made { before + batch(5) } else { before })
   if is_made { expect open("db").manifest.segments.size == 1 }  // It did merge.
 }
+
+test "a seal that fills the disk, or was killed, gives its space back" {
+  create("db")
+  _ = change_db((edit opened) => opened.add(batch(0)))
+  names = io.list_names("db")
+
+  Fs.files["db/000009.by-sender"] = copy "left by a killed merge".bytes
+  room = each(0, 300, 500)
+  Fs.free_bytes = room
+  expect change_db((edit opened) => opened.seal()) fails io.Error { reason: :full, .. }
+
+  // With this much room it's the manifest's save that fails. That could still have published the
+  // files, so they have to stay until the next change has read the manifest.
+  if room == 500 {
+    expect io.list_names("db").size == names.size + 3
+    expect change_db((edit opened) => opened.add(batch(0))) == 0
+  }
+
+  expect io.list_names("db") == names
+  check_listings(batch(0))
+}
