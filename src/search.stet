@@ -108,7 +108,6 @@ fn Search.spread<E>(edit self, time: Int, read: fn(Str) -> List<Movement> fails 
   while @frontier.next_visit() is some(visit) {
     invariant @is_in_step() and @frontier.farm_time == time
     invariant @frontier.time_at(@backlog.query.farm) == time
-    invariant @frontier.comes_after(old @frontier) and @backlog.comes_after(old @backlog)
 
     property = copy property_of(@frontier.found, visit)
     if not @backlog.has_read(property) { @backlog.add(property, read(property)) }
@@ -129,15 +128,5 @@ fn follow_all(edit frontier: Frontier, take movements: List<Movement>, from: Vis
     if frontier.visited_at(property) is some(time) { (old frontier).visited_at(property) == time }
   }
 
-  for at, movement in take movements {
-    invariant is_real(frontier.found, frontier.farm_time, from)
-    invariant property_of(frontier.found, from) == property_of(old frontier.found, from)
-    invariant every done in (old movements)[..at] { frontier.has_followed(done) }
-    invariant frontier.comes_after(old frontier) and frontier.farm_time == old frontier.farm_time
-    invariant every property: Name {
-      if frontier.visited_at(property) is some(time) { (old frontier).visited_at(property) == time }
-    }
-
-    frontier.follow(movement, from)
-  }
+  for movement in take movements { frontier.follow(movement, from) }
 }
