@@ -20,3 +20,22 @@
 5. A change that was acknowledged is never lost, and one that was interrupted is made whole or not
    at all.
 6. A damaged file gives an error, and never a wrong answer.
+
+## Other rules
+- A trace uses only movements that both left and arrived within its dates. So one that's still on
+  the road at `--since` or `--until` doesn't count.
+- Contacts are listed by date and then by name, and a chain is in the order of travel. The traced
+  farm isn't its own contact. Of several equally early chains, one is shown.
+- Tracing a farm that no movement names is refused, so that a typing mistake can't look like a
+  farm with no contacts.
+- Names and references are compared exactly, including case. They can't be empty, have a control
+  character, or begin or end with a space.
+- A movement can't arrive before it leaves, or go from a property to itself. Dates in the future
+  are accepted.
+- Adding an exact repeat of a movement does nothing, so it's safe to run an interrupted `add` or
+  `import` again. A different movement with a reference that's in use is refused.
+- A withdrawal that names an unknown or already withdrawn reference withdraws nothing.
+- A change that fails on a disk error may still have been made, but only as a whole.
+- An `add` or `import` that would take the log past 10,000 entries seals it. A seal that would leave
+  more than 16 segments merges some of the newest. `merge` leaves the log alone.
+- `init` needs a folder that's new or empty, and leaves an existing store as it is.

@@ -38,6 +38,7 @@ pub fn find_contacts<E>(query: Query, read: fn(Str) -> List<Movement> fails E) -
 
 type Search { frontier: Frontier, backlog: Backlog }
 
+// Going forward, one visit to the farm at the start of the window finds everything.
 fn Search.spread_forward<E>(edit self, read: fn(Str) -> List<Movement> fails E) {
   proved require @is_in_step() and @backlog.query.direction is :forward
   proved require @frontier.farm_time == Int.max_value()

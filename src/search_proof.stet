@@ -48,6 +48,7 @@ proof fn follows_forward(search: Search, chain: [Movement], at: Int) {
   if at > 0 { follows_forward(search, chain, at - 1) }
 }
 
+// Going backward, it's the chain's last movement that leads to the rest.
 proof fn follows_backward(search: Search, chain: [Movement], at: Int) {
   require search.is_settled() and search.backlog.query.direction is :backward
   require query.is_chain(chain) and chain.all(link => search.backlog.counts(link))
