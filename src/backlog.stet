@@ -85,7 +85,7 @@ pub fn Backlog.last(self, property: Str) -> read Movement? {
 }
 
 // Removes and returns the property's movements that a visit at `time` is in time for.
-pub fn Backlog.take_due(edit self, property: Str, time: Int) -> List<Movement> {
+pub fn Backlog.take_due(edit self, property: Name, time: Int) -> List<Movement> {
   claim @comes_after(old self) and @is_spent(property, time)
   claim every movement: Movement {
     if (old self).may_hold(movement) { @may_hold(movement) or result.has(movement) }
