@@ -73,7 +73,7 @@ fn Writer.flush(edit self) {
   @buffer.clear()
 }
 
-pub type SealedFile { file: io.File, order: Order, blocks: List<Block> }
+pub type SealedFile { file: io.File, pub readonly order: Order, blocks: List<Block> }
 
 // `index` is what the file's Writer returned.
 pub fn SealedFile.open(path: Path, order: Order, index: Extent) -> SealedFile {
@@ -90,6 +90,16 @@ pub fn SealedFile.block_count(self) -> Size { @blocks.size }
 pub fn SealedFile.read_block(self, at: Size) -> List<Movement> {
   contents = checked.read(@file, @blocks[at].extent)
   bytes.try_decode<List<Movement>>(contents) else fail checked.unreadable(@file.name)
+}
+
+// Reads the whole file, and returns a summary of what it holds.
+pub fn SealedFile.verify(self) -> Summary {
+  var summary = Summary {}
+  for at in 0..@blocks.size {
+    for movement in @read_block(at) { summary.add(movement) }
+  }
+
+  summary
 }
 
 // Returns the movements within `window` that have one of the keys, which have to be sorted. It only

@@ -30,6 +30,15 @@ pub fn Segment.write<E>(
   // A segment can't be published until all three of its files are on the disk.
   claim if succeeds { io.File.sync.calls.size >= 3 and io.File.sync never failed }
 
+  // Nor unless each of them was given the movements that the manifest will sum up.
+  claim if succeeds {
+    every order: Order {
+      any write_file(_, _, written) returned (index, summary) {
+        written == order and index == result.index(order) and summary == result.summary
+      }
+    }
+  }
+
   (sender_index, summary) = write_file(folder, number, :sender, block_size, fill)
   (receiver_index, received) = write_file(folder, number, :receiver, block_size, fill)
   (reference_index, referenced) = write_file(folder, number, :reference, block_size, fill)
@@ -54,28 +63,31 @@ fn write_file<E>(
 
 pub fn Segment.live_count(self) -> Int { @summary.count - @withdrawn.size }
 
-pub fn Segment.open(self, folder: Path, order: Order) -> SealedFile {
-  index = match order {
+fn Segment.index(self, order: Order) -> Extent {
+  match order {
     :sender => @sender_index
     :receiver => @receiver_index
     :reference => @reference_index
   }
+}
 
-  SealedFile.open("{folder}/{file_name(@number, order)}", order, index)
+pub fn Segment.open(self, folder: Path, order: Order) -> SealedFile {
+  SealedFile.open("{folder}/{file_name(@number, order)}", order, @index(order))
 }
 
 pub fn file_name(number: Size, order: Order) -> Text { "{number.zero_pad(6)}.by-{order.name}" }
 
 // Reads the whole of every file, and checks that each has the movements that were sealed.
 pub fn Segment.verify(self, folder: Path) {
+  claim if succeeds {
+    every order: Order {
+      any SealedFile.verify(file) returned summary { file.order == order and summary == @summary }
+    }
+  }
+
   for order in Order.all {
     file = @open(folder, order)
-    var summary = Summary {}
-    for at in 0..file.block_count() {
-      for movement in file.read_block(at) { summary.add(movement) }
-    }
-
-    if summary != @summary {
+    if file.verify() != @summary {
       fail Damaged { file: file.name(), problem: "its movements aren't the ones that were sealed" }
     }
   }
