@@ -16,6 +16,13 @@ pub fn Order.rank(self, movement: Movement) -> (Str, Int, Str) {
   (@key(movement), movement.departed, movement.reference)
 }
 
+// Whether `earlier` comes before `later` in a file. Nothing comes before itself, and a mask relies
+// on there being one movement for each reference.
+pub fn Order.is_before(self, earlier: Movement, later: Movement) -> Bool {
+  if self is :reference { return earlier.reference < later.reference }
+  @rank(earlier) < @rank(later)
+}
+
 // Sorts by rank. Stable sorts on one part at a time are much faster than comparing whole ranks.
 pub fn Order.sort(self, edit movements: [Movement]) {
   movements.sort_by(movement => movement.reference[..])

@@ -2,7 +2,7 @@
 // then an index with each block's keys, dates and checksum.
 import bytes { Bytes }
 import io
-import ./checked { Extent }
+import ./checked { Damaged, Extent }
 import ./movement { Day, Movement, Name, Span }
 import ./order { Order }
 import ./summary { Summary }
@@ -12,13 +12,23 @@ data Index { blocks: List<Block> = [] }
 
 Index is Bytes { is_saved = true }
 
+// Returns the index's entry for the movements at `extent`, or none if there aren't any.
+fn Block.of(order: Order, movements: [Movement], extent: Extent) -> Block? {
+  first = try movements.first()
+  var span = first.span()
+  for movement in movements { span = span.join(movement.span()) }
+  last = movements[movements.size - 1]
+  Block { extent, first_key: order.key(first), last_key: order.key(last), span }
+}
+
 pub type Writer {
   file: io.File,
   order: Order,
   block_size: Size,
   index: Index = Index {},
   summary: Summary = Summary {},
-  pending: List<Movement> = [],  // The movements of the next block.
+  pending: List<Movement> = [],    // The movements of the next block.
+  last_written: Movement? = none,  // The last movement of the block before those.
   buffer: List<u8> = [],
   size: Size = 0,  // This includes the buffer.
 }
@@ -34,6 +44,10 @@ pub fn Writer.new(path: Path, order: Order, block_size: Size) -> Writer {
 
 // The movements have to come in the file's order.
 pub fn Writer.add(edit self, take movement: Movement) {
+  if (@pending.last() else @last_written) is some(last) and not @order.is_before(last, movement) {
+    panic("a sealed file was given its movements out of order")
+  }
+
   @summary.add(movement)
   @pending.push(movement)
   if @pending.size >= @block_size { @end_block() }
@@ -49,14 +63,10 @@ pub fn Writer.finish(take self) -> (Extent, Summary) {
 }
 
 fn Writer.end_block(edit self) {
-  first = @pending.first() else return
-  first_key = copy @order.key(first)
-  last_key = copy @order.key(@pending[@pending.size - 1])
-  var span = first.span()
-  for movement in @pending { span = span.join(movement.span()) }
-
+  if @pending.is_empty() { return }
   extent = @append(bytes.encode(@pending))
-  @index.blocks.push(Block { extent, first_key, last_key, span })
+  @index.blocks.push(Block.of(@order, @pending, extent) else panic("the block isn't empty"))
+  @last_written = @pending.pop()
   @pending.clear()
 }
 
@@ -92,11 +102,24 @@ pub fn SealedFile.read_block(self, at: Size) -> List<Movement> {
   bytes.try_decode<List<Movement>>(contents) else fail checked.unreadable(@file.name)
 }
 
-// Reads the whole file, and returns a summary of what it holds.
+// Reads the whole file, and checks what a lookup relies on: that it's in order, and that its index
+// describes its blocks. Returns a summary of what it holds.
 pub fn SealedFile.verify(self) -> Summary {
-  var summary = Summary {}
-  for at in 0..@blocks.size {
-    for movement in @read_block(at) { summary.add(movement) }
+  var summary = Summary {}, previous: Movement? = none
+  for at, block in @blocks {
+    movements = @read_block(at)
+    if Block.of(@order, movements, block.extent) != block {
+      fail Damaged { file: @file.name, problem: "its index doesn't describe its blocks" }
+    }
+
+    for movement in take movements {
+      if previous is some(last) and not @order.is_before(last, movement) {
+        fail Damaged { file: @file.name, problem: "its movements are out of order" }
+      }
+
+      summary.add(movement)
+      previous = movement
+    }
   }
 
   summary
