@@ -2,7 +2,7 @@
 // forward, by receiver for tracing backward, and by reference for finding one movement.
 import io
 import ./checked { Damaged, Extent }
-import ./movement { Name }
+import ./movement { Name, all_time }
 import ./order { Order }
 import ./sealed_file { SealedFile, Writer }
 import ./summary { Summary }
@@ -77,7 +77,16 @@ pub fn Segment.open(self, folder: Path, order: Order) -> SealedFile {
 
 pub fn file_name(number: Size, order: Order) -> Text { "{number.zero_pad(6)}.by-{order.name}" }
 
-// Reads the whole of every file, and checks that each has the movements that were sealed.
+// Sums up the movements that are masked. It looks them up, and so doesn't depend on a view's
+// masking.
+pub fn Segment.withdrawn_summary(self, folder: Path) -> Summary {
+  if @withdrawn.is_empty() { return Summary {} }
+  references = @withdrawn.map(reference => reference[..]).sorted()
+  Summary.of(@open(folder, :reference).find(references, all_time))
+}
+
+// Reads the whole of every file, and checks that each has the movements that were sealed, and that
+// the mask names only those.
 pub fn Segment.verify(self, folder: Path) {
   claim if succeeds {
     every order: Order {
@@ -89,6 +98,13 @@ pub fn Segment.verify(self, folder: Path) {
     file = @open(folder, order)
     if file.verify() != @summary {
       fail Damaged { file: file.name(), problem: "its movements aren't the ones that were sealed" }
+    }
+  }
+
+  if @withdrawn_summary(folder).count != @withdrawn.size {
+    fail Damaged {
+      file: "{folder}/{file_name(@number, :reference)}",
+      problem: "it lacks a movement that was withdrawn from it",
     }
   }
 }

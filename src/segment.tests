@@ -75,3 +75,13 @@ test "verify names whichever file doesn't have the sealed movements" {
     problem: "its movements aren't the ones that were sealed",
   }
 }
+
+test "verify notices a mask that names a movement which the segment doesn't have" {
+  io.make_folders("db")
+  var segment = Segment.write("db", 2, 2, (order, edit into) => fill_with(sealed, order, edit into))
+  segment.withdrawn = Set.of(["W1", "W9"])
+  expect segment.verify("db") fails Damaged {
+    file: "db/000002.by-reference",
+    problem: "it lacks a movement that was withdrawn from it",
+  }
+}

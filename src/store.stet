@@ -10,6 +10,7 @@ import ./order { Order }
 import ./query { Query }
 import ./search
 import ./segment { Segment }
+import ./summary { Summary }
 import ./view { View }
 
 pub type Refusal =
@@ -258,9 +259,21 @@ fn Store.merge_from(edit self, first: Size) {
   })
 
   // The sources are about to be removed, so this is the last chance to notice a loss.
-  if merged.summary.count != sources.sum(source => source.live_count()) {
+  if not is_faithful_merge(@folder, sources, merged.summary) {
     panic("a merge should keep just the movements that weren't withdrawn")
   }
 
   if merged.summary.count > 0 { @manifest.segments.push(merged) }
+}
+
+// Whether the merged movements and the withdrawn ones add up to all that the sources were sealed
+// with.
+fn is_faithful_merge(folder: Path, sources: [Segment], merged: Summary) -> Bool {
+  var sealed = Summary {}, accounted_for = merged
+  for source in sources {
+    sealed = sealed.plus(source.summary)
+    accounted_for = accounted_for.plus(source.withdrawn_summary(folder))
+  }
+
+  accounted_for == sealed and merged.count == sources.sum(source => source.live_count())
 }

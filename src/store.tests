@@ -1,4 +1,7 @@
+import runtime
+import sim
 import system { FakeDisk }
+import tasks
 import ./model { Farm, SmallDay, Trip }
 import ./movement { Span }
 
@@ -185,4 +188,46 @@ test "a seal that fills the disk, or was killed, gives its space back" {
 
   expect io.list_names("db") == names
   check_listings(batch(0))
+}
+
+test "a merge isn't faithful if it keeps the wrong movement, even with the right count" {
+  create("db")
+  _ = change_db((edit opened) => opened.add(batch(0) + batch(1)))
+  change_db((edit opened) => opened.withdraw(Set.of(["W0.0"])))
+  store = open("db")
+  sources = store.manifest.segments
+  live = batch(0)[1..] + batch(1)
+  expect is_faithful_merge("db", sources, Summary.of(live))
+
+  wrong = each(
+    live[1..] + [batch(0)[0]],  // The withdrawn one, in place of another.
+    live[1..] + [live[1]],
+    live[1..] + [Movement { ..live[0], receiver: "elm" }],
+    copy live[1..],
+    batch(0) + batch(1),
+  )
+
+  expect not is_faithful_merge("db", sources, Summary.of(wrong))
+}
+
+test "a merge that doesn't add up publishes nothing, and leaves its sources" {
+  create("db")
+  for day in [0, 1] {
+    _ = change_db((edit opened) => opened.add(batch(day)))
+    _ = change_db((edit opened) => opened.seal())
+  }
+
+  sim.allow_panics(1)
+  expect tasks.isolated(() => {
+    change_db((edit opened) => {
+      opened.manifest.segments[0].summary.fingerprint ^= 1
+      opened.merge()
+    })
+  }) fails tasks.StopReport { .. }
+
+  expect runtime.last_stop()?.message
+    == "a merge should keep just the movements that weren't withdrawn"
+
+  expect open("db").manifest.segments.size == 2
+  check_listings(batch(0) + batch(1))
 }

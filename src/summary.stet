@@ -5,10 +5,25 @@ import ./movement { Movement, Span }
 // `span` is none if there are no movements.
 pub data Summary { count: Size = 0, span: Span? = none, fingerprint: u64 = 0 }
 
+pub fn Summary.of(movements: [Movement]) -> Summary {
+  var summary = Summary {}
+  for movement in movements { summary.add(movement) }
+  summary
+}
+
 pub fn Summary.add(edit self, movement: Movement) {
   @count += 1
   @span = if @span is some(span) { span.join(movement.span()) } else { movement.span() }
   @fingerprint = @fingerprint +% hash(movement)
+}
+
+// Returns the summary of both sets together.
+pub fn Summary.plus(self, other: Summary) -> Summary {
+  Summary {
+    count: @count + other.count,
+    span: if @span is some(span) { span.join(other.span else span) } else { other.span },
+    fingerprint: @fingerprint +% other.fingerprint,
+  }
 }
 
 pub fn Summary.overlaps(self, window: Span) -> Bool {
@@ -21,14 +36,12 @@ fn hash(movement: Movement) -> u64 {
   xxh.xxh64(movement.reference, xxh.xxh64(movement.sender, xxh.xxh64(movement.receiver, days)))
 }
 
-fn summary_of(movements: [Movement]) -> Summary {
-  var summary = Summary {}
-  for movement in movements { summary.add(movement) }
-  summary
+test "a summary ignores order" (movements: List<Movement>) {
+  expect Summary.of(movements) == Summary.of(movements.reversed())
 }
 
-test "a summary ignores order" (movements: List<Movement>) {
-  expect summary_of(movements) == summary_of(movements.reversed())
+test "summaries add up" (first: List<Movement>, second: List<Movement>) {
+  expect Summary.of(first).plus(Summary.of(second)) == Summary.of(first + second)
 }
 
 test "a fingerprint depends on every field" {
