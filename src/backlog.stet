@@ -1,7 +1,7 @@
 // The movements that a trace has read, but hasn't yet been in time for. A movement leaves the
 // backlog when it's followed, so none is followed twice.
 import ./movement { Movement, Name }
-import ./query { Answers, Direction, Query, could_be_stored }
+import ./query { Answers, Direction, Query, could_be_stored, was_supplied }
 
 pub type Backlog {
   pub readonly query: Query,
@@ -10,8 +10,9 @@ pub type Backlog {
 }
   claim every property: Name { @answers.has(property) == @waiting.has(property) }
   claim every property, movements in @waiting {
-    is_by_start(@query.direction, movements)
-      and every movement in movements { @query.leads_from(property, movement) }
+    is_by_start(@query.direction, movements) and every movement in movements {
+      @query.leads_from(property, movement) and was_supplied(@answers, @query.direction, movement)
+    }
   }
 
 spec fn is_by_start(direction: Direction, movements: [Movement]) -> Bool {
@@ -32,6 +33,10 @@ pub spec fn Backlog.counts(self, movement: Movement) -> Bool {
   could_be_stored(@answers, @query.direction, movement) and @query.window.covers(movement.span())
 }
 
+pub spec fn Backlog.was_given(self, movement: Movement) -> Bool {
+  was_supplied(@answers, @query.direction, movement)
+}
+
 // Whether a visit to `property` at `time` would find nothing more to follow.
 pub spec fn Backlog.is_spent(self, property: Str, time: Int) -> Bool {
   @waiting.get(property) is some(movements)
@@ -43,6 +48,9 @@ pub spec fn Backlog.comes_after(self, before: Backlog) -> Bool {
   @query == before.query
     and every movement: Movement {
       if @counts(movement) { before.counts(movement) }
+    }
+    and every movement: Movement {
+      if before.was_given(movement) { @was_given(movement) }
     }
     and every property: Name {
       if before.has_read(property) { @has_read(property) }
@@ -86,7 +94,8 @@ pub fn Backlog.last(self, property: Str) -> read Movement? {
 
 // Removes and returns the property's movements that a visit at `time` is in time for.
 pub fn Backlog.take_due(edit self, property: Name, time: Int) -> List<Movement> {
-  claim @comes_after(old self) and @is_spent(property, time)
+  claim @comes_after(old self) and @is_spent(property, time) and @answers == old @answers
+  claim every movement in result { @was_given(movement) }
   claim every movement: Movement {
     if (old self).may_hold(movement) { @may_hold(movement) or result.has(movement) }
   }

@@ -75,6 +75,11 @@ pub spec fn Contacts.is_reached_by(self, property: Str, deadline: Int) -> Bool {
   @day(property) is some(day) and day <= deadline
 }
 
+// Whether the movement is in any of the chains.
+pub spec fn Contacts.has_used(self, movement: Movement) -> Bool {
+  any step in @steps { step.movement == movement }
+}
+
 // Whether no contact has been lost since `before`, or has become later.
 pub spec fn Contacts.keeps_contacts(self, before: Contacts) -> Bool {
   every property: Name {
@@ -88,6 +93,8 @@ pub fn Contacts.chain(self, property: Str) -> List<Movement> {
   claim if @day(property) is some(day) {
     @query.is_contact(result, property) and result[result.size - 1].arrived == day
   }
+
+  claim every link in result { @has_used(link) }
 
   spec direction = @query.direction
   var chain = List<Movement>(), next: Size? = @earliest.get(property)
@@ -106,7 +113,7 @@ pub fn Contacts.chain(self, property: Str) -> List<Movement> {
           }
     }
 
-    invariant every link in chain { @query.window.covers(link.span()) }
+    invariant every link in chain { @query.window.covers(link.span()) and @has_used(link) }
     invariant every i in 1..chain.size {
       direction.far(chain[i]) == direction.near(chain[i - 1])
         and direction.end(chain[i]) <= direction.start(chain[i - 1])

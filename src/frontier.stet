@@ -77,6 +77,7 @@ pub fn Frontier.into_contacts(take self) -> Contacts { take @found }
 pub fn Frontier.plan_farm_visit(edit self, time: Int) {
   proved require time <= @farm_time
   claim @comes_after(old self) and @farm_time == time and @time_at(@found.query.farm) == time
+  claim identical(@found, old @found)
   claim every property: Name {
     if @visited_at(property) is some(visited) { (old self).visited_at(property) == visited }
   }
@@ -109,6 +110,10 @@ pub fn Frontier.follow(edit self, take movement: Movement, from: Visit) {
   proved require @found.query.leads_from(property_of(@found, from), movement)
   proved require @found.query.direction.start(movement) >= from.time
   claim @has_followed(movement) and @comes_after(old self) and @farm_time == old @farm_time
+  claim every used: Movement {
+    if @found.has_used(used) { used == movement or (old @found).has_used(used) }
+  }
+
   claim is_real(@found, @farm_time, from)
     and property_of(@found, from) == property_of(old @found, from)
   claim every property: Name {

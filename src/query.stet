@@ -37,6 +37,12 @@ pub spec fn could_be_stored(answers: Answers, direction: Direction, movement: Mo
   answers.get(asked) is not some(answer) or answer.has(movement)
 }
 
+// Whether a trace was given this movement.
+pub spec fn was_supplied(answers: Answers, direction: Direction, movement: Movement) -> Bool {
+  asked = if direction is :forward { movement.sender } else { movement.receiver }
+  answers.get(asked) is some(answer) and answer.has(movement)
+}
+
 // The end of a movement that a trace comes to first.
 pub fn Direction.near(self, movement: Movement) -> read Name {
   if self is :forward { movement.sender } else { movement.receiver }

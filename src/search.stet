@@ -3,7 +3,7 @@ import ./backlog { Backlog }
 import ./contacts { Contacts }
 import ./frontier { Frontier, Visit, is_real, property_of }
 import ./movement { Movement, Name }
-import ./query { Query, could_be_stored }
+import ./query { Answers, Query, could_be_stored, was_supplied }
 
 part search_proof
 
@@ -23,8 +23,18 @@ pub fn find_contacts<E>(query: Query, read: fn(Str) -> List<Movement> fails E) -
     }
   }
 
+  // No chain has a movement that wasn't in an answer.
+  claim if succeeds {
+    every movement: Movement {
+      if result.has_used(movement) { was_supplied(result.answers, query.direction, movement) }
+    }
+  }
+
+  // The answers are just what `read` returned.
+  claim if succeeds { adds_what_was_read(Answers(), result.answers) }
+
   var search = Search { frontier: Frontier(query), backlog: Backlog(query) }
-  search.backlog.add(query.farm, read(query.farm))
+  search.backlog.add(query.farm, ask(query.farm, read))
   match query.direction {
     :forward => search.spread_forward(read)
     :backward => search.spread_backward(read)
@@ -36,6 +46,19 @@ pub fn find_contacts<E>(query: Query, read: fn(Str) -> List<Movement> fails E) -
   found
 }
 
+// A claim can't name the calls of a parameter, so `read` is only called from here.
+fn ask<E>(property: Name, read: fn(Str) -> List<Movement> fails E) -> List<Movement> {
+  read(property)
+}
+
+// Whether `after` is `before` with just the answers that `read` has returned since.
+spec fn adds_what_was_read(before: Answers, after: Answers) -> Bool {
+  (every ask(asked) returned answer { after.get(asked) == answer }) and every property: Name {
+    after.get(property) == before.get(property)
+      or not before.has(property) and ask(property) returned _
+  }
+}
+
 type Search { frontier: Frontier, backlog: Backlog }
 
 // Going forward, one visit to the farm at the start of the window finds everything.
@@ -44,6 +67,7 @@ fn Search.spread_forward<E>(edit self, read: fn(Str) -> List<Movement> fails E) 
   proved require @frontier.farm_time == Int.max_value()
   claim if succeeds {
     @is_complete()
+      and @is_in_step()
       and @frontier.found.query == old @backlog.query
       and @backlog.query == old @backlog.query
   }
@@ -67,13 +91,17 @@ fn Search.spread_backward<E>(edit self, read: fn(Str) -> List<Movement> fails E)
 
   claim if succeeds {
     @is_complete()
+      and @is_in_step()
       and @frontier.found.query == old @backlog.query
       and @backlog.query == old @backlog.query
   }
 
+  claim if succeeds { adds_what_was_read(old @backlog.answers, @backlog.answers) }
+
   farm = copy @backlog.query.farm
   while @backlog.last(farm)?.arrived is some(day) {
     invariant @is_in_step() and @backlog.query == old @backlog.query
+    invariant adds_what_was_read(old @backlog.answers, @backlog.answers)
     invariant @backlog.is_spent(farm, @frontier.farm_time)
     invariant every chain: List<Movement>, property: Name {
       if @should_find(chain, property) {
@@ -105,13 +133,16 @@ fn Search.spread<E>(edit self, time: Int, read: fn(Str) -> List<Movement> fails 
     @frontier.comes_after(old @frontier) and @backlog.comes_after(old @backlog)
   }
 
+  claim if succeeds { adds_what_was_read(old @backlog.answers, @backlog.answers) }
+
   @frontier.plan_farm_visit(time)
   while @frontier.next_visit() is some(visit) {
     invariant @is_in_step() and @frontier.farm_time == time
+    invariant adds_what_was_read(old @backlog.answers, @backlog.answers)
     invariant @frontier.time_at(@backlog.query.farm) == time
 
     property = copy property_of(@frontier.found, visit)
-    if not @backlog.has_read(property) { @backlog.add(property, read(property)) }
+    if not @backlog.has_read(property) { @backlog.add(property, ask(property, read)) }
     follow_all(edit @frontier, @backlog.take_due(property, visit.time), visit)
   }
 }
@@ -124,6 +155,10 @@ fn follow_all(edit frontier: Frontier, take movements: List<Movement>, from: Vis
   }
 
   claim every movement in old movements { frontier.has_followed(movement) }
+  claim every used: Movement {
+    if frontier.found.has_used(used) { movements.has(used) or (old frontier).found.has_used(used) }
+  }
+
   claim frontier.comes_after(old frontier) and frontier.farm_time == old frontier.farm_time
   claim every property: Name {
     if frontier.visited_at(property) is some(time) { (old frontier).visited_at(property) == time }

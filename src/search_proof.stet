@@ -1,13 +1,17 @@
 // The terms and lemmas for the proof that a search misses no contact.
 part of search
 
-// Every movement that has left the backlog was followed, and no visit has left one behind.
+// Every movement that has left the backlog was followed, no other was, and no visit has left one
+// behind.
 spec fn Search.is_in_step(self) -> Bool {
   @frontier.found.query == @backlog.query
     and every movement: Movement {
       if @backlog.counts(movement) {
         @backlog.may_hold(movement) or @frontier.has_followed(movement)
       }
+    }
+    and every movement: Movement {
+      if @frontier.found.has_used(movement) { @backlog.was_given(movement) }
     }
     and every property: Name {
       if @frontier.visited_at(property) is some(time) { @backlog.is_spent(property, time) }
