@@ -14,7 +14,17 @@ pub fn Extent.plus(self, more: [u8]) -> Extent {
   Extent { offset: @offset, size: @size + more.size, checksum: crc.crc32c(@checksum, more) }
 }
 
+// The extent's bytes, in a file whose contents are `whole`.
+pub spec fn Extent.part_of(self, whole: [u8]) -> [u8] {
+  whole[min(@offset, whole.size)..min(@offset + @size, whole.size)]
+}
+
 pub fn read(file: io.File, extent: Extent) -> List<u8> {
+  claim if succeeds { crc.crc32c(0, result) == extent.checksum }
+  claim every whole: List<u8> {
+    if succeeds and io.holds(file.name, whole) { result == extent.part_of(whole) }
+  }
+
   contents = file.read_exact(extent.offset, extent.size)
     else fail Damaged { file: file.name, problem: "it has been cut short" }
   if crc.crc32c(0, contents) != extent.checksum { fail bad_checksum(file.name) }

@@ -4,8 +4,10 @@ import bytes { Bytes }
 import io
 import ./checked { Damaged, Extent }
 import ./movement { Day, Movement, Name, Span }
-import ./order { Order }
+import ./order { Order, is_ascending }
 import ./summary { Summary }
+
+part sealed_file_terms
 
 data Block { extent: Extent, first_key: Text, last_key: Text, span: Span }
 data Index { blocks: List<Block> = [] }
@@ -128,13 +130,37 @@ pub fn SealedFile.verify(self) -> Summary {
 // Returns the movements within `window` that have one of the keys, which have to be sorted. It only
 // reads the blocks that could hold any, and each of those once.
 pub fn SealedFile.find(self, keys: [Str], window: Span) -> List<Movement> {
+  proved require is_ascending(keys)
+
+  // Whatever blocks it skips, the result has every movement that's wanted, and no other.
+  claim every whole: List<u8>, movement: Movement {
+    if succeeds and @holds(whole) and @is_searchable(whole) {
+      result.has(movement) == (@stores(whole, movement) and @order.wants(keys, window, movement))
+    }
+  }
+
   var found = List<Movement>(), keys_left = keys, blocks_left = @blocks[..]
   while keys_left.first() is some(next_key) {
+    invariant keys_left.size <= keys.size and keys_left == keys[keys.size - keys_left.size..]
+    invariant blocks_left.size <= @blocks.size
+      and blocks_left == @blocks[@blocks.size - blocks_left.size..]
+
+    // What's wanted has either been found, or is in the blocks and the keys that are left.
+    invariant every whole: List<u8>, movement: Movement {
+      if @holds(whole) and @is_searchable(whole) {
+        (@stores(whole, movement) and @order.wants(keys, window, movement))
+          == (found.has(movement)
+            or keys_left.has(@order.key(movement))
+              and window.covers(movement.span())
+              and any block in blocks_left { block.stores(whole, movement) })
+      }
+    }
+
     at = blocks_left.partition_point(block => block.last_key < next_key)
     block = blocks_left.get(at) else break
     wanted = keys_left[..keys_left.partition_point(key => key <= block.last_key)]
     if wanted[wanted.size - 1] >= block.first_key and block.span.overlaps(window) {
-      @find_in(block, wanted, window, edit found)
+      found.append(@find_in(block, wanted, window))
     }
 
     // The block's last key stays, since its group may go on in the next block.
@@ -159,6 +185,8 @@ fn Row.key(self, order: Order) -> Str {
 }
 
 fn Row.movement(self) -> Movement? {
+  claim if result is some(movement) { @spells(movement) }
+
   if @departed > @arrived { return none }
   Movement {
     reference: try Name.of(@reference),
@@ -169,14 +197,49 @@ fn Row.movement(self) -> Movement? {
   }
 }
 
-fn SealedFile.find_in(self, block: Block, keys: [Str], window: Span, edit found: List<Movement>) {
+fn SealedFile.find_in(self, block: Block, keys: [Str], window: Span) -> List<Movement> {
+  claim every whole: List<u8>, movement: Movement {
+    if succeeds and io.holds(@file.name, whole) and block.is_searchable(@order, whole) {
+      result.has(movement)
+        == (block.stores(whole, movement) and @order.wants(keys, window, movement))
+    }
+  }
+
   contents = checked.read(@file, block.extent)
   rows = bytes.try_decode<List<Row>>(contents) else fail checked.unreadable(@file.name)
-  for key in keys {
-    for row in rows[rows.partition_point(row => row.key(@order) < key)..] {
-      if row.key(@order) != key { break }
+  var found = List<Movement>()
+  for done, key in keys {
+    invariant every movement: Movement {
+      if are_in_order(@order, rows) {
+        found.has(movement)
+          == (has_row_for(rows, movement) and @order.wants(keys[..done], window, movement))
+      }
+    }
+
+    group = rows_with_key(rows, @order, key)
+    spec before = found
+    for at, row in group {
+      invariant every movement: Movement {
+        found.has(movement)
+          == (before.has(movement)
+            or has_row_for(group[..at], movement) and window.covers(movement.span()))
+      }
+
       movement = row.movement() else fail checked.unreadable(@file.name)
       if window.covers(movement.span()) { found.push(movement) }
     }
   }
+
+  found
+}
+
+fn rows_with_key(rows: [Row], order: Order, key: Str) -> [Row] {
+  claim every movement: Movement {
+    if are_in_order(order, rows) {
+      has_row_for(result, movement) == (has_row_for(rows, movement) and order.key(movement) == key)
+    }
+  }
+
+  rest = rows[rows.partition_point(row => row.key(order) < key)..]
+  rest[..rest.partition_point(row => row.key(order) <= key)]
 }

@@ -1,7 +1,7 @@
 // A store's movements in one order, as they were when the view was opened. Sealed
 // movements are only read through a view, which leaves out those that have been withdrawn.
 import ./movement { Movement, Name, Span }
-import ./order { Order }
+import ./order { Order, is_ascending }
 import ./sealed_file { SealedFile }
 import ./segment { Segment }
 
@@ -30,6 +30,8 @@ pub fn View.open(
 
 // Returns the movements within `window` that have one of the keys, which have to be sorted.
 pub fn View.find(self, keys: [Str], window: Span) -> List<Movement> {
+  proved require is_ascending(keys)
+
   var found = List<Movement>()
   for file in @files { found.append(file.mask(file.sealed.find(keys, window))) }
   for key in keys {
