@@ -72,7 +72,11 @@ fn Segment.index(self, order: Order) -> Extent {
 }
 
 pub fn Segment.open(self, folder: Path, order: Order) -> SealedFile {
-  SealedFile.open("{folder}/{file_name(@number, order)}", order, @index(order))
+  SealedFile.open(@path(folder, order), order, @index(order))
+}
+
+pub fn Segment.path(self, folder: Path, order: Order) -> Path {
+  "{folder}/{file_name(@number, order)}"
 }
 
 pub fn file_name(number: Size, order: Order) -> Text { "{number.zero_pad(6)}.by-{order.name}" }
@@ -103,7 +107,7 @@ pub fn Segment.verify(self, folder: Path) {
 
   if @withdrawn_summary(folder).count != @withdrawn.size {
     fail Damaged {
-      file: "{folder}/{file_name(@number, :reference)}",
+      file: @path(folder, :reference).display(),
       problem: "it lacks a movement that was withdrawn from it",
     }
   }

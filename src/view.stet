@@ -5,9 +5,39 @@ import ./order { Order, is_ascending }
 import ./sealed_file { SealedFile }
 import ./segment { Segment }
 
-pub type View { order: Order, logged: List<Movement>, files: List<MaskedFile> }
+pub type View { pub readonly order: Order, logged: List<Movement>, files: List<MaskedFile> }
+  claim @order.is_grouped(@logged) and every file in @files { file.sealed.order == @order }
 
 type MaskedFile { sealed: SealedFile, withdrawn: Set<Name> }
+
+// The bytes of each of a view's files. This only exists in proofs.
+pub type Images = List<List<u8>>
+
+// Whether every read so far has agreed with `images`, and each of them is in order and has a true
+// index.
+pub spec fn View.reads_from(self, images: Images) -> Bool {
+  images.size == @files.size and every i in 0..@files.size {
+    @files[i].sealed.holds(images[i]) and @files[i].sealed.is_searchable(images[i])
+  }
+}
+
+// Whether the movement is in the log, or is in a file and hasn't been withdrawn from it.
+pub spec fn View.is_live(self, images: Images, movement: Movement) -> Bool {
+  @logged.has(movement)
+    or any i in 0..min(@files.size, images.size) { @files[i].is_live(images[i], movement) }
+}
+
+spec fn MaskedFile.is_live(self, whole: [u8], movement: Movement) -> Bool {
+  @sealed.stores(whole, movement) and not @withdrawn.has(movement.reference)
+}
+
+// Whether the view has these logged movements, and each segment's file with that segment's mask.
+pub spec fn View.is_of(self, folder: Path, segments: [Segment], logged: [Movement]) -> Bool {
+  is_permutation(@logged, logged) and @files.size == segments.size and every i in 0..segments.size {
+    @files[i].sealed.name() == segments[i].path(folder, @order).display()
+      and identical(@files[i].withdrawn, segments[i].withdrawn)
+  }
+}
 
 fn MaskedFile.mask(self, take movements: List<Movement>) -> List<Movement> {
   movements.retain(movement => not @withdrawn.has(movement.reference))
@@ -20,6 +50,10 @@ pub fn View.open(
   segments: [Segment],
   take logged: List<Movement>,
 ) -> View {
+  claim if succeeds {
+    result.order == order and result.is_of(folder, segments, logged)
+  }
+
   order.sort(edit logged)
   files = segments.map(segment => {
     MaskedFile { sealed: segment.open(folder, order), withdrawn: segment.withdrawn }
@@ -28,18 +62,46 @@ pub fn View.open(
   View { order, logged, files }
 }
 
-// Returns the movements within `window` that have one of the keys, which have to be sorted.
+// Returns the movements within `window` that have one of the keys.
 pub fn View.find(self, keys: [Str], window: Span) -> List<Movement> {
   proved require is_ascending(keys)
+  claim every images: Images, movement: Movement {
+    if succeeds and @reads_from(images) {
+      result.has(movement) == (@is_live(images, movement) and @order.wants(keys, window, movement))
+    }
+  }
 
   var found = List<Movement>()
-  for file in @files { found.append(file.mask(file.sealed.find(keys, window))) }
-  for key in keys {
-    first = @logged.partition_point(movement => @order.key(movement) < key)
-    for movement in @logged[first..] {
-      if @order.key(movement) != key { break }
-      if window.covers(movement.span()) { found.push(movement) }
+  for done, file in @files {
+    invariant every images: Images, movement: Movement {
+      if @reads_from(images) {
+        found.has(movement)
+          == (@order.wants(keys, window, movement)
+            and any i in 0..done { @files[i].is_live(images[i], movement) })
+      }
     }
+
+    found.append(file.mask(file.sealed.find(keys, window)))
+  }
+
+  found + @find_logged(keys, window)
+}
+
+fn View.find_logged(self, keys: [Str], window: Span) -> List<Movement> {
+  claim every movement: Movement {
+    result.has(movement) == (@logged.has(movement) and @order.wants(keys, window, movement))
+  }
+
+  var found = List<Movement>()
+  for done, key in keys {
+    invariant every movement: Movement {
+      found.has(movement)
+        == (@logged.has(movement) and @order.wants(keys[..done], window, movement))
+    }
+
+    rest = @logged[@logged.partition_point(movement => @order.key(movement) < key)..]
+    group = rest[..rest.partition_point(movement => @order.key(movement) <= key)]
+    found.append(group.filter(movement => window.covers(movement.span())))
   }
 
   found
