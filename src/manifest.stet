@@ -5,6 +5,7 @@ import crc
 import io
 import ./checked
 import ./log { Log }
+import ./movement { Movement, Span }
 import ./order { Order }
 import ./segment { Segment }
 
@@ -22,6 +23,18 @@ Manifest is Bytes { is_saved = true }
 pub fn Manifest.take_number(edit self) -> Size {
   @next_number += 1
   @next_number - 1
+}
+
+// Returns the segments that could hold a movement within `window`.
+pub fn Manifest.segments_within(self, window: Span) -> List<Segment> {
+  claim every kept in result { @segments.has(kept) }
+  claim every stored in @segments {
+    every movement: Movement {
+      if stored.summary.covers(movement) and window.covers(movement.span()) { result.has(stored) }
+    }
+  }
+
+  @segments.filter(stored => stored.summary.overlaps(window))
 }
 
 // Whether `name` is a log or a sealed file that the store had once, and no longer needs.

@@ -2,6 +2,7 @@
 // turns.
 import file_trees
 import io
+import ./backlog
 import ./contacts { Contacts }
 import ./log { Entry }
 import ./manifest { Manifest }
@@ -11,7 +12,7 @@ import ./query { Query }
 import ./search
 import ./segment { Segment }
 import ./summary { Summary }
-import ./view { View }
+import ./view { Images, View }
 
 pub type Refusal =
   | no_store
@@ -116,14 +117,26 @@ fn load(folder: Path, shared: Bool) -> Store {
 
 // A view stays valid after the store is dropped, so a slow reader needn't hold up a change.
 pub fn Store.view(self, order: Order) -> View {
+  claim if succeeds {
+    result.order == order and result.is_of(@folder, @manifest.segments, @logged)
+  }
+
   View.open(@folder, order, @manifest.segments, @logged)
 }
 
 pub fn Store.trace(self, query: Query) -> Contacts {
+  // The result is a search of the log, and of every segment that has days in the window.
+  claim if succeeds {
+    last trace_in(_, asked) returned found and asked == query and identical(found, result)
+  }
+
+  claim before trace_in(adjacency, _) {
+    adjacency.is_of(@folder, @manifest.segments_within(query.window), @logged)
+  }
+
   order: Order = if query.direction is :forward { :sender } else { :receiver }
-  segments = @manifest.segments.filter(segment => segment.summary.overlaps(query.window))
-  adjacency = View.open(@folder, order, segments, @logged)
-  found = search.find_contacts(query, property => adjacency.find([property], query.window))
+  adjacency = View.open(@folder, order, @manifest.segments_within(query.window), @logged)
+  found = trace_in(adjacency, query)
 
   // A mistyped name mustn't look like a farm that has had no contacts.
   if found.steps.is_empty() and not @has_property(query.farm) {
@@ -131,6 +144,24 @@ pub fn Store.trace(self, query: Query) -> Contacts {
   }
 
   found
+}
+
+fn trace_in(adjacency: View, query: Query) -> Contacts {
+  proved require (adjacency.order, query.direction) is (:sender, :forward) | (:receiver, :backward)
+  claim if succeeds { result.query == query }
+
+  // The search's own claims are relative to its answers. Each answer has all of the property's
+  // movements in the window, and none that was withdrawn.
+  claim before backlog.Backlog.add(_, property, answer) {
+    every images: Images, movement: Movement {
+      if adjacency.reads_from(images) {
+        answer.has(movement)
+          == (adjacency.is_live(images, movement) and query.leads_from(property, movement))
+      }
+    }
+  }
+
+  search.find_contacts(query, property => adjacency.find([property], query.window))
 }
 
 fn Store.has_property(self, name: Str) -> Bool {

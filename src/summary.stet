@@ -5,6 +5,11 @@ import ./movement { Movement, Span }
 // `span` is none if there are no movements.
 pub data Summary { count: Size = 0, span: Span? = none, fingerprint: u64 = 0 }
 
+// Whether the movement is within the summary's dates.
+pub spec fn Summary.covers(self, movement: Movement) -> Bool {
+  @span is some(span) and span.first <= movement.departed and movement.arrived <= span.last
+}
+
 pub fn Summary.of(movements: [Movement]) -> Summary {
   var summary = Summary {}
   for movement in movements { summary.add(movement) }
@@ -12,6 +17,11 @@ pub fn Summary.of(movements: [Movement]) -> Summary {
 }
 
 pub fn Summary.add(edit self, movement: Movement) {
+  claim @covers(movement)
+  claim every earlier: Movement {
+    if (old self).covers(earlier) { @covers(earlier) }
+  }
+
   @count += 1
   @span = if @span is some(span) { span.join(movement.span()) } else { movement.span() }
   @fingerprint = @fingerprint +% hash(movement)
