@@ -16,6 +16,10 @@ Index is Bytes { is_saved = true }
 
 // Returns the index's entry for the movements at `extent`, or none if there aren't any.
 fn Block.of(order: Order, movements: [Movement], extent: Extent) -> Block? {
+  claim if result is some(block) {
+    every movement in movements { block.span.covers(movement.span()) }
+  }
+
   first = try movements.first()
   var span = first.span()
   for movement in movements { span = span.join(movement.span()) }
@@ -107,24 +111,78 @@ pub fn SealedFile.read_block(self, at: Size) -> List<Movement> {
 // Reads the whole file, and checks what a lookup relies on: that it's in order, and that its index
 // describes its blocks. Returns a summary of what it holds.
 pub fn SealedFile.verify(self) -> Summary {
+  claim every whole: List<u8> {
+    if succeeds and @holds(whole) { @is_well_formed(whole) }
+  }
+
+  claim every whole: List<u8>, movement: Movement {
+    if succeeds and @holds(whole) and @stores(whole, movement) { result.covers(movement) }
+  }
+
   var summary = Summary {}, previous: Movement? = none
   for at, block in @blocks {
-    movements = @read_block(at)
+    invariant at == 0 or previous is some(last) and @order.key(last) == @blocks[at - 1].last_key
+    invariant every whole: List<u8> {
+      if @holds(whole) { are_well_formed(@order, @blocks[..at], whole) }
+    }
+
+    invariant every whole: List<u8>, movement: Movement {
+      if @holds(whole) and @blocks[..at].any(done => done.stores(whole, movement)) {
+        summary.covers(movement)
+      }
+    }
+
+    movements = @read_both_ways(block)
+    if not is_in_order(@order, previous, movements) {
+      fail Damaged { file: @file.name, problem: "its movements are out of order" }
+    }
+
     if Block.of(@order, movements, block.extent) != block {
       fail Damaged { file: @file.name, problem: "its index doesn't describe its blocks" }
     }
 
-    for movement in take movements {
-      if previous is some(last) and not @order.is_before(last, movement) {
-        fail Damaged { file: @file.name, problem: "its movements are out of order" }
-      }
-
-      summary.add(movement)
-      previous = movement
-    }
+    summary = summary.plus(Summary.of(movements))
+    previous = movements.last()
   }
 
   summary
+}
+
+// Reads a block as a listing does, and checks that a lookup would read the same.
+fn SealedFile.read_both_ways(self, block: Block) -> List<Movement> {
+  claim every whole: List<u8> {
+    if succeeds and @holds(whole) {
+      result == block.movements(whole) and spell_out(block.rows(whole), result)
+    }
+  }
+
+  contents = checked.read(@file, block.extent)
+  movements = bytes.try_decode<List<Movement>>(contents) else fail checked.unreadable(@file.name)
+  rows = bytes.try_decode<List<Row>>(contents) else fail checked.unreadable(@file.name)
+  if not spell_out(rows, movements) { fail checked.unreadable(@file.name) }
+  movements
+}
+
+// Whether the movements are in order, and come after `previous`.
+fn is_in_order(order: Order, previous: Movement?, movements: [Movement]) -> Bool {
+  claim if result { order.is_grouped(movements) }
+  claim if result and previous is some(last) {
+    every movement in movements { order.key(last) <= order.key(movement) }
+  }
+
+  if previous is some(last)
+      and movements.first() is some(first)
+      and not order.is_before(last, first) {
+    return false
+  }
+
+  for at, movement in movements {
+    invariant order.is_grouped(movements[..at])
+
+    if at > 0 and not order.is_before(movements[at - 1], movement) { return false }
+  }
+
+  true
 }
 
 // Returns the movements within `window` that have one of the keys, which have to be sorted. It only
@@ -134,7 +192,7 @@ pub fn SealedFile.find(self, keys: [Str], window: Span) -> List<Movement> {
 
   // Whatever blocks it skips, the result has every movement that's wanted, and no other.
   claim every whole: List<u8>, movement: Movement {
-    if succeeds and @holds(whole) and @is_searchable(whole) {
+    if succeeds and @holds(whole) and @is_well_formed(whole) {
       result.has(movement) == (@stores(whole, movement) and @order.wants(keys, window, movement))
     }
   }
@@ -147,7 +205,7 @@ pub fn SealedFile.find(self, keys: [Str], window: Span) -> List<Movement> {
 
     // What's wanted has either been found, or is in the blocks and the keys that are left.
     invariant every whole: List<u8>, movement: Movement {
-      if @holds(whole) and @is_searchable(whole) {
+      if @holds(whole) and @is_well_formed(whole) {
         (@stores(whole, movement) and @order.wants(keys, window, movement))
           == (found.has(movement)
             or keys_left.has(@order.key(movement))
@@ -184,6 +242,18 @@ fn Row.key(self, order: Order) -> Str {
   }
 }
 
+fn Row.spells(self, movement: Movement) -> Bool {
+  @reference == movement.reference
+    and @sender == movement.sender
+    and @receiver == movement.receiver
+    and @departed == movement.departed
+    and @arrived == movement.arrived
+}
+
+fn spell_out(rows: [Row], movements: [Movement]) -> Bool {
+  rows.size == movements.size and every i in 0..rows.size { rows[i].spells(movements[i]) }
+}
+
 fn Row.movement(self) -> Movement? {
   claim if result is some(movement) { @spells(movement) }
 
@@ -199,7 +269,7 @@ fn Row.movement(self) -> Movement? {
 
 fn SealedFile.find_in(self, block: Block, keys: [Str], window: Span) -> List<Movement> {
   claim every whole: List<u8>, movement: Movement {
-    if succeeds and io.holds(@file.name, whole) and block.is_searchable(@order, whole) {
+    if succeeds and io.holds(@file.name, whole) and block.is_well_formed(@order, whole) {
       result.has(movement)
         == (block.stores(whole, movement) and @order.wants(keys, window, movement))
     }

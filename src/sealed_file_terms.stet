@@ -9,12 +9,17 @@ pub spec fn SealedFile.stores(self, whole: [u8], movement: Movement) -> Bool {
   any block in @blocks { block.stores(whole, movement) }
 }
 
-// Whether the file is in order of key, and its index has each block's keys and dates.
-pub spec fn SealedFile.is_searchable(self, whole: [u8]) -> Bool {
-  every j in 0..@blocks.size {
-    @blocks[j].is_searchable(@order, whole)
-      and @blocks[j].first_key <= @blocks[j].last_key
-      and every i in 0..j { @blocks[i].last_key <= @blocks[j].first_key }
+// Whether the file is in order of key, its index has each block's keys and dates, and its blocks
+// read the same as rows and as movements.
+pub spec fn SealedFile.is_well_formed(self, whole: [u8]) -> Bool {
+  are_well_formed(@order, @blocks, whole)
+}
+
+spec fn are_well_formed(order: Order, blocks: [Block], whole: [u8]) -> Bool {
+  every j in 0..blocks.size {
+    blocks[j].is_well_formed(order, whole)
+      and blocks[j].first_key <= blocks[j].last_key
+      and every i in 0..j { blocks[i].last_key <= blocks[j].first_key }
   }
 }
 
@@ -22,16 +27,22 @@ spec fn Block.rows(self, whole: [u8]) -> [Row] {
   bytes.try_decode<List<Row>>(@extent.part_of(whole)) else []
 }
 
+spec fn Block.movements(self, whole: [u8]) -> [Movement] {
+  bytes.try_decode<List<Movement>>(@extent.part_of(whole)) else []
+}
+
 spec fn Block.stores(self, whole: [u8], movement: Movement) -> Bool {
   has_row_for(@rows(whole), movement)
 }
 
-spec fn Block.is_searchable(self, order: Order, whole: [u8]) -> Bool {
-  are_in_order(order, @rows(whole)) and every row in @rows(whole) {
-    @first_key <= row.key(order) <= @last_key
-      and @span.first <= row.departed
-      and row.arrived <= @span.last
-  }
+spec fn Block.is_well_formed(self, order: Order, whole: [u8]) -> Bool {
+  spell_out(@rows(whole), @movements(whole))
+    and are_in_order(order, @rows(whole))
+    and every row in @rows(whole) {
+      @first_key <= row.key(order) <= @last_key
+        and @span.first <= row.departed
+        and row.arrived <= @span.last
+    }
 }
 
 spec fn are_in_order(order: Order, rows: [Row]) -> Bool {
@@ -42,12 +53,4 @@ spec fn are_in_order(order: Order, rows: [Row]) -> Bool {
 
 spec fn has_row_for(rows: [Row], movement: Movement) -> Bool {
   any row in rows { row.spells(movement) }
-}
-
-spec fn Row.spells(self, movement: Movement) -> Bool {
-  @reference == movement.reference
-    and @sender == movement.sender
-    and @receiver == movement.receiver
-    and @departed == movement.departed
-    and @arrived == movement.arrived
 }

@@ -94,7 +94,11 @@ pub fn Segment.withdrawn_summary(self, folder: Path) -> Summary {
 pub fn Segment.verify(self, folder: Path) {
   claim if succeeds {
     every order: Order {
-      any SealedFile.verify(file) returned summary { file.order == order and summary == @summary }
+      any SealedFile.verify(file) returned summary {
+        file.name() == @path(folder, order).display()
+          and file.order == order
+          and summary == @summary
+      }
     }
   }
 

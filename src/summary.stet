@@ -11,6 +11,8 @@ pub spec fn Summary.covers(self, movement: Movement) -> Bool {
 }
 
 pub fn Summary.of(movements: [Movement]) -> Summary {
+  claim every movement in movements { result.covers(movement) }
+
   var summary = Summary {}
   for movement in movements { summary.add(movement) }
   summary

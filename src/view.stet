@@ -17,7 +17,7 @@ pub type Images = List<List<u8>>
 // index.
 pub spec fn View.reads_from(self, images: Images) -> Bool {
   images.size == @files.size and every i in 0..@files.size {
-    @files[i].sealed.holds(images[i]) and @files[i].sealed.is_searchable(images[i])
+    @files[i].sealed.holds(images[i]) and @files[i].sealed.is_well_formed(images[i])
   }
 }
 
