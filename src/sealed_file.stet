@@ -104,6 +104,13 @@ pub fn SealedFile.name(self) -> Str { @file.name }
 pub fn SealedFile.block_count(self) -> Size { @blocks.size }
 
 pub fn SealedFile.read_block(self, at: Size) -> List<Movement> {
+  claim every whole: List<u8>, movement: Movement {
+    if succeeds and @holds(whole) and @is_well_formed(whole) {
+      @stores_from(at, whole, movement)
+        == (result.has(movement) or @stores_from(at + 1, whole, movement))
+    }
+  }
+
   contents = checked.read(@file, @blocks[at].extent)
   bytes.try_decode<List<Movement>>(contents) else fail checked.unreadable(@file.name)
 }

@@ -9,6 +9,11 @@ pub spec fn SealedFile.stores(self, whole: [u8], movement: Movement) -> Bool {
   any block in @blocks { block.stores(whole, movement) }
 }
 
+// Whether the movement is in the block at `first`, or in a later one.
+pub spec fn SealedFile.stores_from(self, first: Int, whole: [u8], movement: Movement) -> Bool {
+  any at in max(first, 0)..@blocks.size { @blocks[at].stores(whole, movement) }
+}
+
 // Whether the file is in order of key, its index has each block's keys and dates, and its blocks
 // read the same as rows and as movements.
 pub spec fn SealedFile.is_well_formed(self, whole: [u8]) -> Bool {

@@ -110,25 +110,91 @@ fn View.find_logged(self, keys: [Str], window: Span) -> List<Movement> {
 // A place in one of a view's files, or in its log if `file` is none.
 data Cursor { file: Size?, next_block: Size = 0, movements: List<Movement> = [], at: Size = 0 }
 
+// Whether the movement is live, and the cursor has yet to pass it.
+spec fn View.is_ahead(self, cursor: Cursor, images: Images, movement: Movement) -> Bool {
+  (any i in cursor.at..cursor.movements.size { cursor.movements[i] == movement })
+    or cursor.file is some(file)
+      and file < min(@files.size, images.size)
+      and @files[file].sealed.stores_from(cursor.next_block, images[file], movement)
+      and not @files[file].withdrawn.has(movement.reference)
+}
+
 // Passes on every movement, in the view's order. It holds just one block of each file at a time.
 pub fn View.each<E>(self, visit: fn(Movement) fails E) {
-  var cursors = List.filled_by(@files.size, file => Cursor { file })
-  cursors.push(Cursor { file: none, movements: @logged })
-  for at in reverse 0..cursors.size {
-    if not @refill(edit cursors[at]) { _ = cursors.remove(at) }
+  claim before pass_on(movement, _) {
+    every images: Images {
+      if @reads_from(images) { @is_live(images, movement) }
+    }
   }
 
+  claim every images: Images, movement: Movement {
+    if succeeds and @reads_from(images) and @is_live(images, movement) { pass_on(movement) called }
+  }
+
+  var cursors = @start()
   while cursors.find_min_by(cursor => @order.rank(cursor.movements[cursor.at])) is some(first) {
+    invariant every images: Images, movement: Movement {
+      if @reads_from(images) and cursors.any(cursor => @is_ahead(cursor, images, movement)) {
+        @is_live(images, movement)
+      }
+    }
+
+    invariant every images: Images, movement: Movement {
+      if @reads_from(images) and @is_live(images, movement) {
+        pass_on(movement) called or cursors.any(cursor => @is_ahead(cursor, images, movement))
+      }
+    }
+
     edit cursor = cursors[first]
-    visit(cursor.movements[cursor.at])
+    pass_on(cursor.movements[cursor.at], visit)
     cursor.at += 1
     if not @refill(edit cursor) { _ = cursors.remove(first) }
   }
 }
 
+// A claim can't name the calls of a parameter, so `visit` is only called from here.
+fn pass_on<E>(movement: Movement, visit: fn(Movement) fails E) { visit(movement) }
+
+// Returns a cursor at the first movement of each file, and of the log.
+fn View.start(self) -> List<Cursor> {
+  claim every images: Images, movement: Movement {
+    if succeeds and @reads_from(images) {
+      result.any(cursor => @is_ahead(cursor, images, movement)) == @is_live(images, movement)
+    }
+  }
+
+  var cursors = List<Cursor>()
+  for file in 0..@files.size {
+    invariant every images: Images, movement: Movement {
+      if @reads_from(images) {
+        cursors.any(cursor => @is_ahead(cursor, images, movement))
+          == any i in 0..file { @files[i].is_live(images[i], movement) }
+      }
+    }
+
+    var cursor = Cursor { file }
+    if @refill(edit cursor) { cursors.push(cursor) }
+  }
+
+  if not @logged.is_empty() { cursors.push(Cursor { file: none, movements: @logged }) }
+  cursors
+}
+
 // Reads on until the cursor is at a movement. Returns false if none are left.
 fn View.refill(self, edit cursor: Cursor) -> Bool {
+  claim every images: Images, movement: Movement {
+    if succeeds and @reads_from(images) {
+      @is_ahead(old cursor, images, movement) == (result and @is_ahead(cursor, images, movement))
+    }
+  }
+
   while cursor.at == cursor.movements.size {
+    invariant every images: Images, movement: Movement {
+      if @reads_from(images) {
+        @is_ahead(old cursor, images, movement) == @is_ahead(cursor, images, movement)
+      }
+    }
+
     file = @files[cursor.file else return false]
     if cursor.next_block == file.sealed.block_count() { return false }
     cursor.movements = file.mask(file.sealed.read_block(cursor.next_block))
