@@ -197,6 +197,10 @@ fn is_in_order(order: Order, previous: Movement?, movements: [Movement]) -> Bool
 pub fn SealedFile.find(self, keys: [Str], window: Span) -> List<Movement> {
   proved require is_ascending(keys)
 
+  claim if succeeds {
+    every movement in result { keys.has(@order.key(movement)) }
+  }
+
   // Whatever blocks it skips, the result has every movement that's wanted, and no other.
   claim every whole: List<u8>, movement: Movement {
     if succeeds and @holds(whole) and @is_well_formed(whole) {
@@ -275,6 +279,10 @@ fn Row.movement(self) -> Movement? {
 }
 
 fn SealedFile.find_in(self, block: Block, keys: [Str], window: Span) -> List<Movement> {
+  claim if succeeds {
+    every movement in result { keys.has(@order.key(movement)) }
+  }
+
   claim every whole: List<u8>, movement: Movement {
     if succeeds and io.holds(@file.name, whole) and block.is_well_formed(@order, whole) {
       result.has(movement)
@@ -311,6 +319,7 @@ fn SealedFile.find_in(self, block: Block, keys: [Str], window: Span) -> List<Mov
 }
 
 fn rows_with_key(rows: [Row], order: Order, key: Str) -> [Row] {
+  claim every row in result { row.key(order) == key }
   claim every movement: Movement {
     if are_in_order(order, rows) {
       has_row_for(result, movement) == (has_row_for(rows, movement) and order.key(movement) == key)
@@ -318,5 +327,5 @@ fn rows_with_key(rows: [Row], order: Order, key: Str) -> [Row] {
   }
 
   rest = rows[rows.partition_point(row => row.key(order) < key)..]
-  rest[..rest.partition_point(row => row.key(order) <= key)]
+  rest[..(rest.find_where(row => row.key(order) != key) else rest.size)]
 }

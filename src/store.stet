@@ -213,13 +213,24 @@ fn Store.drop_repeats(self, edit movements: List<Movement>) {
 
 // Withdraws the movements that have these references, which all have to be in the store.
 pub fn Store.withdraw(edit self, references: Set<Name>) {
-  keys = references.map(reference => reference[..]).sorted()
+  claim if succeeds {
+    @logged == (old @logged).filter(movement => not references.has(movement.reference))
+  }
+
+  // Every segment is searched, and keeps all of its other movements and its earlier mask.
+  claim if succeeds {
+    @manifest.segments.size == old @manifest.segments.size
+      and every i, segment in @manifest.segments {
+        only_masks((old @manifest.segments)[i], segment, references)
+          and any mask_in(_, masked, asked) returned _ {
+            identical(masked, segment) and identical(asked, references)
+          }
+      }
+  }
+
   var found = Set<Name>()
   for edit segment in @manifest.segments {
-    for movement in View.open(@folder, :reference, [segment], []).find(keys, all_time) {
-      segment.withdrawn.add(movement.reference)
-      found.add(movement.reference)
-    }
+    found.extend(mask_in(@folder, edit segment, references))
   }
 
   var entries = List<Entry>()
@@ -235,6 +246,40 @@ pub fn Store.withdraw(edit self, references: Set<Name>) {
 
   @manifest.log.append(@folder, entries)
   @logged.retain(movement => not references.has(movement.reference))
+}
+
+// Masks the segment's movements that have these references, and returns the references that it
+// found.
+fn mask_in(folder: Path, edit segment: Segment, references: Set<Name>) -> List<Name> {
+  claim only_masks(old segment, segment, references)
+
+  // None of them is left unmasked.
+  claim if succeeds {
+    any View.open returned before {
+      before.is_of(folder, [old segment], []) and every images: Images, movement: Movement {
+        if before.reads_from(images)
+            and before.is_live(images, movement)
+            and references.has(movement.reference) {
+          segment.withdrawn.has(movement.reference)
+        }
+      }
+    }
+  }
+
+  keys = references.map(reference => reference[..]).sorted()
+  movements = View.open(folder, :reference, [segment], []).find(keys, all_time)
+  found = movements.map(movement => movement.reference)
+  segment.withdrawn.extend(found)
+  found
+}
+
+// Whether all that has happened to the segment is that some of `references` have been masked.
+spec fn only_masks(before: Segment, after: Segment, references: Set<Name>) -> Bool {
+  identical(after, Segment { ..before, withdrawn: after.withdrawn })
+    and (every reference in before.withdrawn { after.withdrawn.has(reference) })
+    and every reference in after.withdrawn {
+      before.withdrawn.has(reference) or references.has(reference)
+    }
 }
 
 // Moves the logged movements into a new segment, and returns how many there were.

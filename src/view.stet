@@ -65,6 +65,10 @@ pub fn View.open(
 // Returns the movements within `window` that have one of the keys.
 pub fn View.find(self, keys: [Str], window: Span) -> List<Movement> {
   proved require is_ascending(keys)
+  claim if succeeds {
+    every movement in result { keys.has(@order.key(movement)) }
+  }
+
   claim every images: Images, movement: Movement {
     if succeeds and @reads_from(images) {
       result.has(movement) == (@is_live(images, movement) and @order.wants(keys, window, movement))
