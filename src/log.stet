@@ -35,6 +35,15 @@ pub fn Log.replay(self, folder: Path) -> List<Movement> {
 
 // The entries are durable when this returns, but only count once the manifest has been saved.
 pub fn Log.append(edit self, folder: Path, entries: [Entry]) {
+  claim if succeeds and not entries.is_empty() { io.File.write_at returned _ }
+  claim if succeeds {
+    after io.File.write_at returned _ { io.File.sync returned _ }
+  }
+
+  // What has been published is never cut off or written over.
+  claim before io.File.resize(_, size) { size >= old @extent.size }
+  claim before io.File.write_at(_, at, _) { at >= old @extent.size }
+
   if entries.is_empty() { return }
 
   var encoded = List<u8>()

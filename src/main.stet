@@ -4,12 +4,17 @@ import io
 import system
 import time
 import ./checked
+import ./manifest
 import ./movement { Day, Flaw, Movement, Name, Span, all_time }
 import ./movement_csv
 import ./order { Order }
 import ./query { Direction, Query }
 import ./report { movement_count }
 import ./store
+
+// A store's files are only read by the two functions that test a checksum.
+claim never uses system.Disk.read_at except [checked.read, manifest.Manifest.load, read_csv]
+claim never uses system.Fs.read except [checked.read, manifest.Manifest.load, read_csv]
 
 // Stores movements of livestock, and traces the contacts between properties.
 data Options { store: cli.File, command: Command }

@@ -37,8 +37,17 @@ pub fn Manifest.segments_within(self, window: Span) -> List<Segment> {
   @segments.filter(stored => stored.summary.overlaps(window))
 }
 
+// Whether `name` is the store's log, or a file of one of its segments.
+spec fn Manifest.needs(self, name: Str) -> Bool {
+  name == @log.file_name() or any live in @segments {
+    any order: Order { name == segment.file_name(live.number, order) }
+  }
+}
+
 // Whether `name` is a log or a sealed file that the store had once, and no longer needs.
 pub fn Manifest.is_leftover(self, name: Str) -> Bool {
+  claim if result { not @needs(name) }
+
   number = number_in(name) else return false
   if number >= @next_number { return false }
   if name == Log { number }.file_name() { return number != @log.number }
@@ -47,6 +56,8 @@ pub fn Manifest.is_leftover(self, name: Str) -> Bool {
 
 // Whether `name` is a sealed file that was written after this manifest.
 pub fn Manifest.is_unpublished(self, name: Str) -> Bool {
+  claim if result and @segments.all(live => live.number < @next_number) { not @needs(name) }
+
   number_in(name) is some(number) and number >= @next_number and is_sealed_file(name, number)
 }
 
@@ -58,6 +69,12 @@ fn is_sealed_file(name: Str, number: Size) -> Bool {
 
 // The file is a checksum of four bytes, and then the manifest.
 pub fn Manifest.load(folder: Path) -> Manifest {
+  claim if succeeds {
+    any io.File.read_all returned contents {
+      contents.size >= 4 and contents.le32(0) == crc.crc32c(0, contents[4..])
+    }
+  }
+
   file = io.open("{folder}/{file_name}")
   contents = file.read_all()
   if contents.size < 4 or contents.le32(0) != crc.crc32c(0, contents[4..]) {

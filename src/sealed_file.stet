@@ -61,6 +61,10 @@ pub fn Writer.add(edit self, take movement: Movement) {
 
 // Makes the file durable. Returns where its index is, and a summary of what it holds.
 pub fn Writer.finish(take self) -> (Extent, Summary) {
+  claim if succeeds {
+    after io.File.write_at returned _ { io.File.sync returned _ }
+  }
+
   @end_block()
   index = @append(bytes.encode(@index))
   @flush()
