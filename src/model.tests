@@ -1,4 +1,5 @@
 // A slow and obvious model of tracing, written from the spec, and small worlds to try it on.
+import random
 import ./movement { Day, Movement, Name, Span }
 
 // With few properties and few days, generated movements often connect, tie and form cycles.
@@ -6,6 +7,15 @@ pub type Farm = ash | birch | cedar | dale | elm
 pub type SmallDay = Int where 0 <= it <= 7
 pub type DaysOnRoad = Int where 0 <= it <= 2
 pub data Trip { sender: Farm, receiver: Farm, departed: SmallDay, days: DaysOnRoad }
+
+pub fn Trip.random(edit rng: random.Rng) -> Trip {
+  Trip {
+    sender: Farm.all[rng.below(5)],
+    receiver: Farm.all[rng.below(5)],
+    departed: rng.below(8),
+    days: rng.below(3),
+  }
+}
 
 pub fn Trip.movement(self, reference: Name) -> Movement {
   Movement {

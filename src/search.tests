@@ -94,16 +94,7 @@ test "a trace matches the model" (trips: List<Trip>, farm: Farm, since: SmallDay
 
 test "a trace of a busy district matches the model" (seed: u32) {
   var rng = random.new(seed)
-  movements = List.filled_by(
-    16,
-    i => Trip {
-      sender: Farm.all[rng.below(5)],
-      receiver: Farm.all[rng.below(5)],
-      departed: rng.below(8),
-      days: rng.below(3),
-    }.movement("W{i}"),
-  )
-
+  movements = List.filled_by(16, i => Trip.random(edit rng).movement("W{i}"))
   for direction in Direction.all {
     check_against_model(movements, Query { direction, farm: "ash", window: all_time })
   }

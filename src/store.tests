@@ -1,3 +1,4 @@
+import random
 import runtime
 import sim
 import system { FakeDisk }
@@ -25,7 +26,8 @@ fn listed(view: View) -> List<Movement> {
 
 type Ticket = Int where 0 <= it <= 11
 type Batch = List<(Ticket, Trip)> where it.size <= 4
-type Step = add(Batch) | withdraw(Ticket) | seal | merge
+type Tickets = Set<Ticket> where 1 <= it.size <= 3
+type Step = add(Batch) | withdraw(Tickets) | seal | merge
 type Steps = List<Step> where it.size <= 16
 
 // Takes a step in the store, and in a plain list of the movements that it should hold.
@@ -42,12 +44,12 @@ fn take_step(step: Step, edit expected: List<Movement>) {
         expected = after
       }
     }
-    :withdraw(ticket) => {
-      reference: Name = "W{ticket}"
-      references = Set.of([reference])
-      if expected.any(movement => movement.reference == reference) {
+    :withdraw(tickets) => {
+      var references = Set<Name>()
+      for ticket in tickets { references.add("W{ticket}") }
+      if expected.count(movement => references.has(movement.reference)) == references.size {
         change_db((edit opened) => opened.withdraw(references))
-        expected.retain(movement => movement.reference != reference)
+        expected.retain(movement => not references.has(movement.reference))
       } else {
         expect change_db((edit opened) => opened.withdraw(references)) fails :unknown_reference(_)
       }
@@ -59,6 +61,7 @@ fn take_step(step: Step, edit expected: List<Movement>) {
 
 fn check_listings(expected: [Movement]) {
   opened = open("db")
+  expect opened.verify() == expected.size
   expect listed(opened.view(:reference)) == expected.sorted_by(m => m.reference[..])
   expect listed(opened.view(:sender))
     == expected.sorted_by(m => (m.sender[..], m.departed, m.reference[..]))
@@ -82,6 +85,16 @@ fn check_traces(expected: [Movement], farm: Name, window: Span) {
     expect sources.day(other) == model.earliest_contact(expected, other, farm, window)
     expect (onward.chain(other) + sources.chain(other)).all(movement => expected.has(movement))
   }
+
+  // Where chains tie, the one that's shown doesn't depend on how the movements are stored.
+  for found in [onward, sources] {
+    direction = found.query.direction
+    plain = search.find_contacts(found.query, property => {
+      expected.filter(movement => direction.near(movement) == property)
+    })
+
+    expect Farm.all.all(other => found.chain(other.name) == plain.chain(other.name))
+  }
 }
 
 test "a store agrees with a plain list" (
@@ -98,6 +111,42 @@ test "a store agrees with a plain list" (
     check_traces(expected, farm.name, Span { first: since, last: since + days })
   }
 }
+
+// Generated steps seldom withdraw a movement that's there, so these choose from the ones that are.
+test "a busy store with many corrections agrees with a plain list" (seed: u32) {
+  var rng = random.new(seed), expected = List<Movement>()
+  create("db")
+  for _ in 0..12 {
+    (live, free) = (tickets_in(expected, true), tickets_in(expected, false))
+    step: Step = match rng.below(8) {
+      0 => :seal
+      1 => :merge
+      2..=4 if not live.is_empty() =>
+        :withdraw(Set.of([pick(edit rng, live), pick(edit rng, live)]))
+      else => :add(
+        Set.of(List.filled_by(min(free.size, 3), _ => pick(edit rng, free)))
+          .map(ticket => (ticket, Trip.random(edit rng)))
+      )
+    }
+
+    take_step(step, edit expected)
+    check_listings(expected)
+    check_traces(expected, "ash", Span { first: rng.below(3), last: 5 + rng.below(5) })
+  }
+}
+
+fn tickets_in(movements: [Movement], are_used: Bool) -> List<Ticket> {
+  var tickets = List<Ticket>()
+  for ticket in 0..=11 {
+    if movements.any(movement => movement.reference == "W{ticket}") == are_used {
+      tickets.push(ticket)
+    }
+  }
+
+  tickets
+}
+
+fn pick(edit rng: random.Rng, tickets: [Ticket]) -> Ticket { tickets[rng.below(tickets.size)] }
 
 test "a view outlasts a merge that removes its files" (trips: List<Trip>) {
   create("db")
