@@ -1,7 +1,7 @@
 // These tests run the real main on a simulated machine.
 import server/scenarios {
   CommandResult, check_all_or_nothing, check_concurrent, count_files_containing, read_file,
-  read_file_bytes, run_command, write_file,
+  read_file_bytes, remove_file, run_command, write_file,
 }
 
 const header = "reference,sender,receiver,departed,arrived\n"
@@ -228,6 +228,13 @@ test "one bad row stops a whole import" with scenarios {
   })
 }
 
+test "an import has to be UTF-8" with scenarios {
+  with_store([], () => {
+    input = concat([header, "W1,T", [0xfd], ",Birch,2027-01-04,\n"])
+    expect run_command("db import -", input: input) == refusal("the input isn't UTF-8")
+  })
+}
+
 test "an import needs every column" with scenarios {
   with_store([], () => {
     expect run_command("db import -", input: header.replace("arrived", "arival"))
@@ -254,15 +261,17 @@ const history_files: List<Text> = [
   "db/000002.by-receiver",
   "db/000002.by-reference",
   "db/000004.by-sender",
+  "db/000004.by-receiver",
+  "db/000004.by-reference",
 ]
 
-type HistoryFile = Int where 0 <= it < 6
+type HistoryFile = Int where 0 <= it < 8
 
 // Changes one byte of a file, or cuts the file there.
 test "damage is reported, and never changes an answer" (file: HistoryFile, position: u16, flip: u8)
     with scenarios {
   with_store(history, () => {
-    questions = ["forward Ash", "backward Elm", "list"]
+    questions = ["forward Ash", "backward Elm", "list", "list --by sender", "list --by receiver"]
     answers = questions.map(question => output(question))
 
     path = history_files[file]
@@ -284,6 +293,44 @@ test "damage is reported, and never changes an answer" (file: HistoryFile, posit
         outcome.exit_code == 3
       }
     }
+  })
+}
+
+test "a missing file isn't taken for an empty one" with scenarios {
+  // Without its manifest, a folder isn't a store.
+  path = history_files[each(1..history_files.size)]
+  with_store(history, () => {
+    remove_file(path)
+    for command in ["verify", "merge"] {
+      expect run_command("db {command}")
+        == CommandResult { exit_code: 3, stderr: "movegraph: {path}: no such file or folder\n" }
+    }
+  })
+}
+
+test "a store that has lost its manifest isn't started afresh" with scenarios {
+  with_store(history, () => {
+    remove_file("db/manifest")
+    expect run_command("db init") == refusal("a new store needs an empty folder")
+  })
+}
+
+test "a change that needs a damaged file isn't made" with scenarios {
+  with_store(history, () => {
+    before = output("list")
+    path = "db/000002.by-reference"
+    whole = read_file_bytes(path) else panic("the history writes this file")
+    var damaged = copy whole
+    damaged[0] ^= 1
+    write_file(path, damaged)
+    expect run_command("db {each("add W1 Ash Dale 2027-01-04", "withdraw W1 W2", "merge")}")
+      == CommandResult {
+        exit_code: 3,
+        stderr: "movegraph: {path} is damaged: a checksum doesn't match\n",
+      }
+
+    write_file(path, whole)
+    expect output("list") == before
   })
 }
 

@@ -56,6 +56,18 @@ test "summaries add up" (first: List<Movement>, second: List<Movement>) {
   expect Summary.of(first).plus(Summary.of(second)) == Summary.of(first + second)
 }
 
+test "a fingerprint is the one that existing stores have saved" {
+  one = Movement {
+    reference: "W1",
+    sender: "Ash",
+    receiver: "Birch",
+    departed: 20_822,
+    arrived: 20_824,
+  }
+
+  expect hash(one) == 8744391929274077460
+}
+
 test "a fingerprint depends on every field" {
   one = Movement { reference: "W1", sender: "A", receiver: "B", departed: 1, arrived: 3 }
   others = [
