@@ -122,6 +122,7 @@ pub fn SealedFile.read_block(self, at: Size) -> List<Movement> {
 // Reads the whole file, and checks what a lookup relies on: that it's in order, and that its index
 // describes its blocks. Returns a summary of what it holds.
 pub fn SealedFile.verify(self) -> Summary {
+  claim never uses files except [files.read]
   claim every whole: List<u8> {
     if succeeds and @holds(whole) { @is_well_formed(whole) }
   }

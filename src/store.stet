@@ -148,6 +148,7 @@ pub fn Store.trace(self, query: Query) -> Contacts {
 
 fn trace_in(adjacency: View, query: Query) -> Contacts {
   proved require (adjacency.order, query.direction) is (:sender, :forward) | (:receiver, :backward)
+  claim never uses files except [files.read]
   claim if succeeds { result.query == query }
 
   // The search's own claims are relative to its answers. Each answer has all of the property's
@@ -251,6 +252,7 @@ pub fn Store.withdraw(edit self, references: Set<Name>) {
 // Masks the segment's movements that have these references, and returns the references that it
 // found.
 fn mask_in(folder: Path, edit segment: Segment, references: Set<Name>) -> List<Name> {
+  claim never uses files except [files.read]
   claim only_masks(old segment, segment, references)
 
   // None of them is left unmasked.

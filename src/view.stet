@@ -65,6 +65,7 @@ pub fn View.open(
 // Returns the movements within `window` that have one of the keys.
 pub fn View.find(self, keys: [Str], window: Span) -> List<Movement> {
   proved require is_ascending(keys)
+  claim never uses files except [files.read]
   claim if succeeds {
     every movement in result { keys.has(@order.key(movement)) }
   }
@@ -125,6 +126,7 @@ spec fn View.is_ahead(self, cursor: Cursor, images: Images, movement: Movement) 
 
 // Passes on every movement, in the view's order. It holds just one block of each file at a time.
 pub fn View.each<E>(self, visit: fn(Movement) fails E) {
+  claim never uses files except [files.read, visit]
   claim before pass_on(movement, _) {
     every images: Images {
       if @reads_from(images) { @is_live(images, movement) }
