@@ -93,16 +93,12 @@ pub fn Segment.withdrawn_summary(self, folder: Path) -> Summary {
 // the mask names only those.
 pub fn Segment.verify(self, folder: Path) {
   claim if succeeds {
-    every order: Order {
-      any SealedFile.verify(file) returned summary {
-        file.name() == @path(folder, order).display()
-          and file.order == order
-          and summary == @summary
-      }
-    }
+    every order: Order { @was_verified(folder, order) }
   }
 
-  for order in Order.all {
+  for done, order in Order.all {
+    invariant every earlier in Order.all[..done] { @was_verified(folder, earlier) }
+
     file = @open(folder, order)
     if file.verify() != @summary {
       fail Damaged { file: file.name(), problem: "its movements aren't the ones that were sealed" }
@@ -114,5 +110,12 @@ pub fn Segment.verify(self, folder: Path) {
       file: @path(folder, :reference).display(),
       problem: "it lacks a movement that was withdrawn from it",
     }
+  }
+}
+
+// Whether the segment's file in this order has been read, and had what the manifest says.
+spec fn Segment.was_verified(self, folder: Path, order: Order) -> Bool {
+  any SealedFile.verify(file) returned summary {
+    file.name() == @path(folder, order).display() and file.order == order and summary == @summary
   }
 }
