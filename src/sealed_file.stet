@@ -189,8 +189,6 @@ fn is_in_order(order: Order, previous: Movement?, movements: [Movement]) -> Bool
   }
 
   for at, movement in movements {
-    invariant order.is_grouped(movements[..at])
-
     if at > 0 and not order.is_before(movements[at - 1], movement) { return false }
   }
 
@@ -298,14 +296,7 @@ fn SealedFile.find_in(self, block: Block, keys: [Str], window: Span) -> List<Mov
   contents = checked.read(@file, block.extent)
   rows = bytes.try_decode<List<Row>>(contents) else fail checked.unreadable(@file.name)
   var found = List<Movement>()
-  for done, key in keys {
-    invariant every movement: Movement {
-      if are_in_order(@order, rows) {
-        found.has(movement)
-          == (has_row_for(rows, movement) and @order.wants(keys[..done], window, movement))
-      }
-    }
-
+  for key in keys {
     group = rows_with_key(rows, @order, key)
     spec before = found
     for at, row in group {

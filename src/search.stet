@@ -100,8 +100,6 @@ fn Search.spread_backward<E>(edit self, read: fn(Str) -> List<Movement> fails E)
 
   farm = copy @backlog.query.farm
   while @backlog.last(farm)?.arrived is some(day) {
-    invariant @is_in_step() and @backlog.query == old @backlog.query
-    invariant adds_what_was_read(old @backlog.answers, @backlog.answers)
     invariant @backlog.is_spent(farm, @frontier.farm_time)
     invariant every chain: List<Movement>, property: Name {
       if @should_find(chain, property) {

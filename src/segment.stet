@@ -97,6 +97,7 @@ pub fn Segment.verify(self, folder: Path) {
   }
 
   for done, order in Order.all {
+    // No file is passed over, whatever the segment's mask.
     invariant every earlier in Order.all[..done] { @was_verified(folder, earlier) }
 
     file = @open(folder, order)
