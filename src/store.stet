@@ -149,7 +149,9 @@ pub fn Store.trace(self, query: Query) -> Contacts {
 fn trace_in(adjacency: View, query: Query) -> Contacts {
   proved require (adjacency.order, query.direction) is (:sender, :forward) | (:receiver, :backward)
   claim never uses files except [files.read]
-  claim if succeeds { result.query == query }
+  claim if succeeds {
+    last search.find_contacts(asked) returned found and asked == query and identical(found, result)
+  }
 
   // The search's own claims are relative to its answers. Each answer has all of the property's
   // movements in the window, and none that was withdrawn.
