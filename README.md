@@ -57,21 +57,50 @@ With five million movements among 200,000 properties (650 MB), a trace of the la
 held in memory, so all five million in one file took 15 s and 1.7 GB.
 
 ## What's proved, and what isn't
-**Proved,** for every trace that finishes, forward or backward:
+The proofs are about commands that finish. That they do finish, and accept what's valid, is tested.
+
+**Proved of a trace,** forward or backward:
 - Each chain joins the farm to its property within the trace's dates, and arrives on the day that's
   reported. No movement in it left before the previous one arrived.
+- Each chain is made of movements that the store supplied.
 - No chain of the movements that the store supplies reaches a property that isn't listed, or makes a
   contact earlier than the one that's reported. The trace asks for every property's movements that
   could matter.
 
-It's also proved that a change only succeeds once its manifest has been saved, and only then clears
-away the files that it replaced. Choosing which files to remove is only tested.
+**Proved of what the store supplies:**
+- For each property, a trace is given just its movements within the dates, from the log and the
+  sealed files, without any that are masked. So no block that's skipped has one that's wanted. A
+  segment is only skipped if its dates in the manifest are outside the trace's.
+- Reading through a set of segments, as `list` and `merge` do, gives every movement that isn't
+  masked, and none that is.
+- A withdrawal masks each sealed movement that it names and no other, and undoes no earlier mask.
 
-**Checked on every seal and merge:** a segment's three files were given the same movements, judging
-by their count, dates and a 64-bit fingerprint, and a merge keeps as many as weren't withdrawn.
-Whatever is read from a store is checked against a checksum.
+Those three hold if each sealed file is in order, has a true index, and doesn't change while it's
+read. It's proved that a file which `verify` accepts is in order, has a true index, and is within
+its segment's dates. That the writer makes such files is tested, apart from the checks below. The
+proofs start from the manifest, the log's movements and each file's index as they were loaded.
 
-**Only tested:** that the store supplies the right movements, without the withdrawn ones, through
-any mix of seals and merges; that chains use only those movements; that a change is made whole or
-not at all through kills, power cuts and failing disks; commands running at once; the handling of
-damaged files; and reading the input and printing the answers.
+**Proved of the files:**
+- Neither a seal, a merge nor `verify` succeeds without comparing all three files of each segment
+  that it writes or checks.
+- A change only succeeds once its manifest has been saved, and only then clears away the files that
+  it replaced. The test for a replaced file never picks one that the manifest names. The removal
+  itself is only tested.
+- Adding to the log and finishing a sealed file both end with a sync, and adding to the log leaves
+  its earlier entries alone.
+- A store's bytes are only read by two functions, and both fail unless a checksum matches.
+
+**Checked on every seal and merge,** before anything is published:
+- Each file is given its movements in order, with no repeats.
+- A segment's three files are given the same movements, judging by their count, dates and a 64-bit
+  fingerprint.
+- By the same measure, what a merge keeps and what was withdrawn add up to what its sources held.
+
+Tests set off each of those checks, and `verify`'s checks of order, indexes, contents and masks.
+
+**Only tested:** that a movement which was added is saved and read back as it was, through the log
+and any mix of seals and merges; that a withdrawal from the log lasts; that a reference names one
+movement; that `list` is sorted and has no repeats; which of several equally early chains is shown,
+and that a farm isn't its own contact; that a change is made whole or not at all through kills,
+power cuts and failing disks; commands running at once; that damage gives an error and never a wrong
+answer; and reading the input and printing the answers.
