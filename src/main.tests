@@ -1,7 +1,7 @@
 // These tests run the real main on a simulated machine.
 import server/scenarios {
   CommandResult, check_all_or_nothing, check_concurrent, count_files_containing, read_file,
-  read_file_bytes, remove_file, run_command, write_file,
+  read_file_bytes, remove_file, run_command, write_file, main_host, start_command, wait,
 }
 
 const header = "reference,sender,receiver,departed,arrived\n"
@@ -371,6 +371,23 @@ table Action | command: Str {
 test "two commands at once act as if one ran after the other" (first: Action, second: Action)
     with scenarios {
   with_store(history, () => check_concurrent(first.command, second.command, reads))
+}
+
+// Has every call on the file at `path` wait, until this is called with none.
+fn stall(path: Text?) { _ = main_host().edit_disk(disk => disk.stall(path)) }
+
+test "a withdrawal doesn't wait for a slow trace" with scenarios {
+  with_store(history, () => {
+    stall("db/000004.by-sender")
+    trace = start_command("db forward Ash --brief")
+    wait(1s)
+    expect trace.exit_code() is none
+    expect start_command("db withdraw W2").wait_for_exit(5s) == 0
+
+    stall(none)
+    expect trace.wait_for_exit(5s) == 0
+    expect trace.stdout() == "2027-01-04 Birch\n2027-01-05 Cedar\n2027-01-06 Elm\n"
+  })
 }
 
 test "an interrupted init leaves a whole store or none" with scenarios {
