@@ -390,6 +390,27 @@ test "a withdrawal doesn't wait for a slow trace" with scenarios {
   })
 }
 
+// Pauses a reader as it comes to one of the files, and makes a whole change in the meantime.
+test "no reader holds up a change, and each answers as of before it or after it" with scenarios {
+  question = each("forward Ash", "backward Elm", "forward Elm", "list", "status", "verify")
+  path = history_files[each(0..history_files.size)]
+  change = each(Action.add, Action.withdraw, Action.seal, Action.merge)
+  with_store(history, () => {
+    before = run_command("db {question}")
+    stall(path)
+    reader = start_command("db {question}")
+    wait(1s)
+    reader.signal(:stop)
+    stall(none)
+    expect start_command(change.command).wait_for_exit(5s) == 0
+
+    reader.signal(:cont)
+    exit_code = reader.wait_for_exit(5s) else panic("the reader should have finished")
+    outcome = CommandResult { exit_code, stdout: reader.stdout(), stderr: reader.stderr() }
+    expect outcome == before or outcome == run_command("db {question}")
+  })
+}
+
 test "an interrupted init leaves a whole store or none" with scenarios {
   scenarios.run(main, autostart: false, () => check_all_or_nothing("db init", reads: reads))
 }
