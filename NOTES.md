@@ -38,6 +38,8 @@
 - A change that fails on a disk error may still have been made, but only as a whole.
 - An `add` or `import` that would take the log past 10,000 entries seals it. A seal that would leave
   more than 16 segments merges some of the newest. `merge` leaves the log alone.
+- If a seal or a merge removes a file that a reading command has yet to open, that command starts
+  again, and changes do wait for its second try.
 - `verify` also counts it as damage if a sealed file is out of order, if its index misstates a block,
   or if a mask names a movement that its segment doesn't have.
 - A seal or a merge whose own checks fail stops with a panic (exit code 101), and changes nothing.

@@ -44,7 +44,8 @@ Cedar isn't a contact of Ash, because W2 left Birch before W1 arrived there.
 | `status`, `verify` | Lists the segments with their dates, or checks every file |
 
 It exits with 1 if it refuses the request, 2 for a wrong command line, and 3 if a file is damaged or
-can't be read or written. Several commands can use a store at once.
+can't be read or written. Several commands can use a store at once. Changes take turns, and a command
+that only reads answers as of one moment, without making them wait.
 
 ## How it's stored
 New movements go in a log. A segment has the same movements in three sealed files: by sender, by

@@ -92,12 +92,12 @@ fn merge(folder: Path) {
 
 fn trace_farm(folder: Path, direction: Direction, farm: Name, options: Tracing) {
   window = Span { first: first_day(options.since), last: last_day(options.until) }
-  found = store.open(folder).trace(Query { direction, farm, window })
+  found = store.read(folder, opened => opened.trace(Query { direction, farm, window }))
   io.with_stdout(print => report.print_contacts(found, not options.brief, print))
 }
 
 fn list(folder: Path, order: Order) {
-  view = store.open(folder).view(order)
+  view = store.read(folder, opened => opened.view(order))
   io.with_stdout(print => {
     print(movement_csv.header)
     view.each(movement => print(movement_csv.row(movement)))
@@ -118,11 +118,11 @@ fn run(folder: Path, command: Command) {
     :backward(farm, options) => trace_farm(folder, :backward, farm, options)
     :list(options) => list(folder, options.order)
     :status => {
-      status = report.status(store.open(folder))
+      status = store.read(folder, report.status)
       Console.print(status)
     }
     :verify => {
-      count = store.open(folder).verify()
+      count = store.read(folder, opened => opened.verify())
       Console.print("verified {movement_count(count)}")
     }
   }

@@ -1,5 +1,5 @@
 // A store is a folder with a manifest, a log and sealed segments. Commands that change it take
-// turns.
+// turns, and don't wait for those that read it.
 import file_trees
 import io
 import ./backlog
@@ -43,7 +43,6 @@ pub data Tuning {
 pub type Store {
   folder: Path,
   pub tuning: Tuning = Tuning {},
-  lock: io.Lock,
   pub readonly manifest: Manifest,
   pub readonly logged: List<Movement>,
 }
@@ -62,8 +61,18 @@ pub fn create(folder: Path) {
   }
 }
 
-// Nothing can change the store until the result is dropped.
-pub fn open(folder: Path) -> Store { load(folder, shared: true) }
+// Answers a question about the store as it was at one moment. `ask` may be called twice.
+//
+// Published bytes never change, so this needs no lock, and readers that overlap can't keep a change
+// waiting. But a seal or a merge may remove a file before it has been opened, and then this starts
+// again with changes kept out.
+pub fn read<T: Owned, E>(folder: Path, ask: fn(Store) -> T fails E | io.Error) -> T {
+  check_exists(folder)
+  ask(open(folder)) catch io.Error { reason: :missing, .. } {
+    _lock = io.lock("{folder}/", shared: true)
+    ask(open(folder))
+  }
+}
 
 // Publishes all that `make` does to the store, or nothing if it fails.
 pub fn change<T: Owned, E>(folder: Path, make: fn(edit Store) -> T fails E) -> T {
@@ -72,7 +81,9 @@ pub fn change<T: Owned, E>(folder: Path, make: fn(edit Store) -> T fails E) -> T
   // The files that a change replaces stay until their replacements have been published.
   claim before Store.remove_leftovers(_) { Manifest.save returned _ }
 
-  var store = load(folder, shared: false)
+  check_exists(folder)
+  _lock = io.lock("{folder}/")
+  var store = open(folder)
 
   // A seal or a merge that stops part way may have filled the disk. If it fails, its files are
   // removed at once, and if it's killed, the next change removes them.
@@ -108,14 +119,16 @@ fn Store.remove_leftovers(self) {
   }
 }
 
-fn load(folder: Path, shared: Bool) -> Store {
+fn check_exists(folder: Path) {
   if not io.exists("{folder}/{manifest.file_name}") { fail Refusal.no_store }
-  lock = io.lock("{folder}/", shared: shared)
-  current = Manifest.load(folder)
-  Store { folder, lock, logged: current.log.replay(folder), manifest: current }
 }
 
-// A view stays valid after the store is dropped, so a slow reader needn't hold up a change.
+fn open(folder: Path) -> Store {
+  current = Manifest.load(folder)
+  Store { folder, logged: current.log.replay(folder), manifest: current }
+}
+
+// A view has its files open, so it stays valid whatever changes follow.
 pub fn Store.view(self, order: Order) -> View {
   claim if succeeds {
     result.order == order and result.is_of(@folder, @manifest.segments, @logged)
