@@ -280,3 +280,18 @@ test "a merge that doesn't add up publishes nothing, and leaves its sources" {
   expect open("db").manifest.segments.size == 2
   check_listings(batch(0) + batch(1))
 }
+
+test "a withdrawal that's refused as already made survives a power cut" {
+  create("db")
+  _ = change_db((edit opened) => opened.add(batch(0)))
+  references: Set<Name> = Set.of(["W0.0"])
+
+  Fs.failing_changes = [each(0..12)]
+  change_db((edit opened) => opened.withdraw(references)) catch _ {}
+  Fs.failing_changes = []
+  if listed(open("db").view(:reference)) == batch(0) { return }
+
+  expect change_db((edit opened) => opened.withdraw(references)) fails :unknown_reference(_)
+  Disk.restart(0)
+  check_listings(batch(0)[1..])
+}
