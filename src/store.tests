@@ -30,11 +30,21 @@ type Tickets = Set<Ticket> where 1 <= it.size <= 3
 type Step = add(Batch) | withdraw(Tickets) | seal | merge
 type Steps = List<Step> where it.size <= 16
 
+fn movements_of(batch: Batch) -> List<Movement> {
+  batch.map(((ticket, trip)) => trip.movement("W{ticket}"))
+}
+
+fn references_of(tickets: Tickets) -> Set<Name> {
+  var references = Set<Name>()
+  for ticket in tickets { references.add("W{ticket}") }
+  references
+}
+
 // Takes a step in the store, and in a plain list of the movements that it should hold.
 fn take_step(step: Step, edit expected: List<Movement>) {
   match step {
     :add(batch) => {
-      movements = batch.map(((ticket, trip)) => trip.movement("W{ticket}"))
+      movements = movements_of(batch)
       var after = copy expected
       for movement in movements { after.push_unique(movement) }
       if Set.of(after.map(movement => movement.reference)).size < after.size {
@@ -45,8 +55,7 @@ fn take_step(step: Step, edit expected: List<Movement>) {
       }
     }
     :withdraw(tickets) => {
-      var references = Set<Name>()
-      for ticket in tickets { references.add("W{ticket}") }
+      references = references_of(tickets)
       if expected.count(movement => references.has(movement.reference)) == references.size {
         change_db((edit opened) => opened.withdraw(references))
         expected.retain(movement => not references.has(movement.reference))
@@ -112,26 +121,27 @@ test "a store agrees with a plain list" (
   }
 }
 
-// Generated steps seldom withdraw a movement that's there, so these choose from the ones that are.
 test "a busy store with many corrections agrees with a plain list" (seed: u32) {
   var rng = random.new(seed), expected = List<Movement>()
   create("db")
   for _ in 0..12 {
-    (live, free) = (tickets_in(expected, true), tickets_in(expected, false))
-    step: Step = match rng.below(8) {
-      0 => :seal
-      1 => :merge
-      2..=4 if not live.is_empty() =>
-        :withdraw(Set.of([pick(edit rng, live), pick(edit rng, live)]))
-      else => :add(
-        Set.of(List.filled_by(min(free.size, 3), _ => pick(edit rng, free)))
-          .map(ticket => (ticket, Trip.random(edit rng)))
-      )
-    }
-
-    take_step(step, edit expected)
+    take_step(busy_step(edit rng, expected), edit expected)
     check_listings(expected)
     check_traces(expected, "ash", Span { first: rng.below(3), last: 5 + rng.below(5) })
+  }
+}
+
+// Generated steps seldom withdraw a movement that's there, so this chooses from the ones that are.
+fn busy_step(edit rng: random.Rng, stored: [Movement]) -> Step {
+  (live, free) = (tickets_in(stored, true), tickets_in(stored, false))
+  match rng.below(8) {
+    0 => :seal
+    1 => :merge
+    2..=4 if not live.is_empty() => :withdraw(Set.of([pick(edit rng, live), pick(edit rng, live)]))
+    else => :add(
+      Set.of(List.filled_by(min(free.size, 3), _ => pick(edit rng, free)))
+        .map(ticket => (ticket, Trip.random(edit rng)))
+    )
   }
 }
 
@@ -294,4 +304,47 @@ test "a withdrawal that's refused as already made survives a power cut" {
   expect change_db((edit opened) => opened.withdraw(references)) fails :unknown_reference(_)
   Disk.restart(0)
   check_listings(batch(0)[1..])
+}
+
+// Takes a valid step while the disk fails, and checks that it's made whole or not at all.
+fn interrupt_step(step: Step, good_changes: Size, edit expected: List<Movement>) {
+  var whole = copy expected
+  Fs.failing_changes = [good_changes]
+  was_acknowledged = change_db((edit opened) => {
+    match step {
+      :add(batch) => {
+        whole.append(movements_of(batch))
+        _ = opened.add(movements_of(batch))
+      }
+      :withdraw(tickets) => {
+        whole.retain(movement => not references_of(tickets).has(movement.reference))
+        opened.withdraw(references_of(tickets))
+      }
+      :seal => _ = opened.seal()
+      :merge => _ = opened.merge()
+    }
+
+    true
+  }) catch _ {
+    false
+  }
+
+  Fs.failing_changes = []
+  if was_acknowledged or open("db").verify() != expected.size { expected = whole }
+  check_listings(expected)
+}
+
+test "a change that follows an interrupted one says nothing that a power cut undoes" (seed: u32) {
+  var rng = random.new(seed), expected = List<Movement>()
+  create("db")
+  for _ in 0..12 {
+    step = busy_step(edit rng, expected)
+
+    // Most steps make few changes to the disk, but one that seals and merges makes many.
+    most_changes = if rng.below(2) == 0 { 15 } else { 70 }
+    interrupt_step(step, rng.below(most_changes), edit expected)
+    take_step(step, edit expected)
+    Disk.restart(rng.below(3))
+    check_listings(expected)
+  }
 }
