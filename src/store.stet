@@ -85,6 +85,10 @@ pub fn change<T: Owned, E>(folder: Path, make: fn(edit Store) -> T fails E) -> T
   _lock = io.lock("{folder}/")
   var store = open(folder)
 
+  // This may be repeating a command that was interrupted before its manifest was durable. Even a
+  // refusal tells the user what the store holds, so a power cut mustn't take that back.
+  io.sync_parent("{folder}/{manifest.file_name}")
+
   // A seal or a merge that stops part way may have filled the disk. If it fails, its files are
   // removed at once, and if it's killed, the next change removes them.
   published = copy store.manifest
@@ -94,8 +98,6 @@ pub fn change<T: Owned, E>(folder: Path, make: fn(edit Store) -> T fails E) -> T
     fail failure
   }
 
-  // This is saved even if nothing changed, since the caller may be repeating a command that was
-  // interrupted before its manifest was durable.
   store.manifest.save(folder)
 
   // The change has been made, so this mustn't fail it. The next change will try again.
