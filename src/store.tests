@@ -348,3 +348,20 @@ test "a change that follows an interrupted one says nothing that a power cut und
     check_listings(expected)
   }
 }
+
+test "a merge that was killed after it published gives its space back" {
+  create("db")
+  for day in [0, 1] {
+    _ = change_db((edit opened) => opened.add(batch(day)))
+    _ = change_db((edit opened) => opened.seal())
+  }
+
+  before_merge = copy Fs.files
+  _ = change_db((edit opened) => opened.merge())
+  for path, contents in before_merge {
+    if not Fs.files.has(path) { Fs.files[path] = contents }
+  }
+
+  Fs.free_bytes = 0
+  expect change_db((edit opened) => opened.add(batch(2))) == 3
+}
