@@ -306,6 +306,12 @@ test "a withdrawal that's refused as already made survives a power cut" {
   check_listings(batch(0)[1..])
 }
 
+// Most steps make few changes to the disk, but one that seals and merges makes many.
+fn failure_point(edit rng: random.Rng) -> Size {
+  most_changes = if rng.below(2) == 0 { 15 } else { 70 }
+  rng.below(most_changes)
+}
+
 // Takes a valid step while the disk fails, and checks that it's made whole or not at all.
 fn interrupt_step(step: Step, good_changes: Size, edit expected: List<Movement>) {
   var whole = copy expected
@@ -339,10 +345,7 @@ test "a change that follows an interrupted one says nothing that a power cut und
   create("db")
   for _ in 0..12 {
     step = busy_step(edit rng, expected)
-
-    // Most steps make few changes to the disk, but one that seals and merges makes many.
-    most_changes = if rng.below(2) == 0 { 15 } else { 70 }
-    interrupt_step(step, rng.below(most_changes), edit expected)
+    interrupt_step(step, failure_point(edit rng), edit expected)
     take_step(step, edit expected)
     Disk.restart(rng.below(3))
     check_listings(expected)
@@ -364,4 +367,23 @@ test "a merge that was killed after it published gives its space back" {
 
   Fs.free_bytes = 0
   expect change_db((edit opened) => opened.add(batch(2))) == 3
+}
+
+test "even a change that fails clears away whatever an interrupted one left" (seed: u32) {
+  var rng = random.new(seed), expected = List<Movement>()
+  create("db")
+  for _ in 0..12 {
+    step = busy_step(edit rng, expected)
+    interrupt_step(step, failure_point(edit rng), edit expected)
+    expect change_db((edit opened) => opened.withdraw(Set.of(["?"]))) fails :unknown_reference(_)
+
+    // A manifest that was half saved is left for the next save to remove.
+    Manifest { log, segments, .. } = open("db").manifest
+    others = io.list_names("db").filter(name => {
+      name != manifest.file_name and name != log.file_name() and not file_trees.is_unfinished(name)
+    })
+
+    expect others.size == 3 * segments.size
+    check_listings(expected)
+  }
 }
