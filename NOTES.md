@@ -35,6 +35,8 @@
 - Adding an exact repeat of a movement does nothing, so it's safe to run an interrupted `add` or
   `import` again. A different movement with a reference that's in use is refused.
 - A withdrawal that names an unknown or already withdrawn reference withdraws nothing.
+- Each change begins by removing the logs and sealed files that an interrupted one left. If a file
+  can't be removed, it says so and goes on.
 - A change that fails on a disk error may still have been made, but only as a whole.
 - An `add` or `import` that would take the log past 10,000 entries seals it. A seal that would leave
   more than 16 segments merges some of the newest. `merge` leaves the log alone.

@@ -44,21 +44,14 @@ spec fn Manifest.needs(self, name: Str) -> Bool {
   }
 }
 
-// Whether `name` is a log or a sealed file that the store had once, and no longer needs.
-pub fn Manifest.is_leftover(self, name: Str) -> Bool {
+// Whether `name` is a log or a sealed file that has been replaced, or a sealed file that was never
+// published.
+pub fn Manifest.is_unused(self, name: Str) -> Bool {
   claim if result { not @needs(name) }
 
   number = number_in(name) else return false
-  if number >= @next_number { return false }
-  if name == Log { number }.file_name() { return number != @log.number }
+  if name == Log { number }.file_name() { return number < @log.number }
   is_sealed_file(name, number) and @segments.all(live => live.number != number)
-}
-
-// Whether `name` is a sealed file that was written after this manifest.
-pub fn Manifest.is_unpublished(self, name: Str) -> Bool {
-  claim if result and @segments.all(live => live.number < @next_number) { not @needs(name) }
-
-  number_in(name) is some(number) and number >= @next_number and is_sealed_file(name, number)
 }
 
 fn number_in(name: Str) -> Size? { Size.of(try name.cut('.').0.to_int()) }

@@ -78,8 +78,16 @@ pub fn read<T: Owned, E>(folder: Path, ask: fn(Store) -> T fails E | io.Error) -
 pub fn change<T: Owned, E>(folder: Path, make: fn(edit Store) -> T fails E) -> T {
   claim if succeeds { Manifest.save returned _ }
 
-  // The files that a change replaces stay until their replacements have been published.
-  claim before Store.remove_leftovers(_) { Manifest.save returned _ }
+  // Files are only cleared away by a manifest that's durable, and that nothing may have replaced.
+  claim before remove_unused(_, current) {
+    if Manifest.save called {
+      last Manifest.save(saved, _) returned _ and identical(saved, current)
+    } else {
+      io.sync_parent returned _
+        and last Manifest.load returned loaded
+        and identical(loaded, current)
+    }
+  }
 
   check_exists(folder)
   _lock = io.lock("{folder}/")
@@ -92,32 +100,25 @@ pub fn change<T: Owned, E>(folder: Path, make: fn(edit Store) -> T fails E) -> T
   // A seal or a merge that stops part way may have filled the disk. If it fails, its files are
   // removed at once, and if it's killed, the next change removes them.
   published = copy store.manifest
-  remove_unpublished(folder, published)
+  remove_unused(folder, published)
   outcome = make(edit store) catch failure {
-    remove_unpublished(folder, published) catch e { warn_not_removed(e) }
+    remove_unused(folder, published)
     fail failure
   }
 
   store.manifest.save(folder)
-
-  // The change has been made, so this mustn't fail it. The next change will try again.
-  store.remove_leftovers() catch e { warn_not_removed(e) }
+  remove_unused(folder, store.manifest)
   outcome
 }
 
-fn warn_not_removed(error: io.Error) {
-  io.print_error("movegraph: couldn't remove an unused file: {error}")
-}
-
-fn remove_unpublished(folder: Path, published: Manifest) {
-  for name in io.list_names(folder) {
-    if published.is_unpublished(name) { io.remove("{folder}/{name}") }
-  }
-}
-
-fn Store.remove_leftovers(self) {
-  for name in io.list_names(@folder) {
-    if @manifest.is_leftover(name) { io.remove("{@folder}/{name}") }
+// This doesn't fail the change, which may have been made already. The next one will try again.
+fn remove_unused(folder: Path, current: Manifest) {
+  {
+    for name in io.list_names(folder) {
+      if current.is_unused(name) { io.remove("{folder}/{name}") }
+    }
+  } catch e {
+    io.print_error("movegraph: couldn't remove an unused file: {e}")
   }
 }
 
