@@ -29,3 +29,12 @@ test "$("$PROGRAM" db verify)" = 'verified 21 movements'
 
 # A store can be listed into itself without the two commands waiting for each other.
 test "$("$PROGRAM" db list | "$PROGRAM" db import -)" = 'added 0 movements, and skipped 21 repeats'
+
+# Output that can't be written is trouble with a file, whichever command it's from.
+for command in 'add W2 Birch Cedar 2027-01-06' seal 'withdraw W2' merge 'forward Birch' \
+    'backward Birch' list status verify; do
+  code=0
+  "$PROGRAM" db $command > /dev/full 2> error || code=$?
+  echo "$command: $code: $(cat error)" > out
+  echo "$command: 3: movegraph: standard output: the disk is full" | diff - out
+done
