@@ -37,7 +37,8 @@
 - A withdrawal that names an unknown or already withdrawn reference withdraws nothing.
 - Each change begins by removing the logs and sealed files that an interrupted one left. If a file
   can't be removed, it says so and goes on.
-- A change that fails on a disk error may still have been made, but only as a whole.
+- A change that fails on a disk error, or can't print its result, may still have been made, but only
+  as a whole.
 - An `add` or `import` that would take the log past 10,000 entries seals it. A seal that would leave
   more than 16 segments merges some of the newest. `merge` leaves the log alone.
 - If a seal or a merge removes a file that a reading command has yet to open, that command starts

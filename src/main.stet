@@ -16,6 +16,9 @@ import ./store
 claim never uses system.Disk.read_at except [checked.read, manifest.Manifest.load, read_csv]
 claim never uses system.Fs.read except [checked.read, manifest.Manifest.load, read_csv]
 
+// Console.print can't fail, so output that it lost would end the program like a panic.
+claim never uses Console except [io.with_stdout, cli.read, cli.report]
+
 // Stores movements of livestock, and traces the contacts between properties.
 data Options { store: cli.File, command: Command }
 
@@ -61,6 +64,8 @@ fn read_csv(file: Path?) -> List<Movement> {
   movement_csv.parse(io.reader_or_stdin(file).read_all())
 }
 
+fn print_line(line: Str) { io.with_stdout(print => print("{line}\n")) }
+
 fn add(folder: Path, take movements: List<Movement>) {
   given = movements.size
   added = store.change(folder, (edit opened) => opened.add(movements))
@@ -70,24 +75,24 @@ fn add(folder: Path, take movements: List<Movement>) {
     ""
   }
 
-  Console.print("added {movement_count(added)}{repeats}")
+  print_line("added {movement_count(added)}{repeats}")
 }
 
 fn withdraw(folder: Path, references: Set<Name>) {
   store.change(folder, (edit opened) => opened.withdraw(references))
-  Console.print("withdrew {movement_count(references.size)}")
+  print_line("withdrew {movement_count(references.size)}")
 }
 
 fn seal(folder: Path) {
   sealed = store.change(folder, (edit opened) => opened.seal())
-  Console.print("sealed {movement_count(sealed)}")
+  print_line("sealed {movement_count(sealed)}")
 }
 
 fn merge(folder: Path) {
   merged = store.change(folder, (edit opened) => opened.merge())
   segments = merged.segments.with_noun("segment", "segments")
   dropped = merged.dropped.with_noun("withdrawn movement", "withdrawn movements")
-  Console.print("merged {segments}, and dropped {dropped}")
+  print_line("merged {segments}, and dropped {dropped}")
 }
 
 fn trace_farm(folder: Path, direction: Direction, farm: Name, options: Tracing) {
@@ -119,11 +124,11 @@ fn run(folder: Path, command: Command) {
     :list(options) => list(folder, options.order)
     :status => {
       status = store.read(folder, report.status)
-      Console.print(status)
+      print_line(status)
     }
     :verify => {
       count = store.read(folder, opened => opened.verify())
-      Console.print("verified {movement_count(count)}")
+      print_line("verified {movement_count(count)}")
     }
   }
 }
