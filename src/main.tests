@@ -61,6 +61,16 @@ test "a mistyped folder isn't taken for an empty store" with scenarios {
   })
 }
 
+test "a store's folder can be spelled in any way" with scenarios {
+  folder = each("db/", "./db", "db/.", "db/./", "db/../db")
+  with_store([], () => {
+    expect run_command("{folder} init") == CommandResult {}
+    expect run_command("{folder} add W1 Ash Birch 2027-01-04")
+      == CommandResult { stdout: "added 1 movement\n" }
+    expect run_command("{folder} verify") == CommandResult { stdout: "verified 1 movement\n" }
+  })
+}
+
 test "init leaves a store or other files alone" with scenarios {
   with_store(["add W1 Ash Birch 2027-01-04", "init"], () => {
     expect output("list").contains("W1")
