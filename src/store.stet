@@ -50,7 +50,7 @@ pub type Store {
 // Creates an empty store, unless the folder has a store already.
 pub fn create(folder: Path) {
   io.make_folders(folder)
-  _lock = io.lock("{folder}/")
+  _lock = io.lock(folder)
   names = io.list_names(folder).filter(name => not file_trees.is_unfinished(name))
   if names.has(manifest.file_name) {
     Manifest.load(folder).save(folder)  // An interrupted run may not have made it durable.
@@ -69,7 +69,7 @@ pub fn create(folder: Path) {
 pub fn read<T: Owned, E>(folder: Path, ask: fn(Store) -> T fails E | io.Error) -> T {
   check_exists(folder)
   ask(open(folder)) catch io.Error { reason: :missing, .. } {
-    _lock = io.lock("{folder}/", shared: true)
+    _lock = io.lock(folder, shared: true)
     ask(open(folder))
   }
 }
@@ -90,7 +90,7 @@ pub fn change<T: Owned, E>(folder: Path, make: fn(edit Store) -> T fails E) -> T
   }
 
   check_exists(folder)
-  _lock = io.lock("{folder}/")
+  _lock = io.lock(folder)
   var store = open(folder)
 
   // This may be repeating a command that was interrupted before its manifest was durable. Even a
