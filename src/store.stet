@@ -190,6 +190,12 @@ fn Store.has_property(self, name: Str) -> Bool {
 // Checks the sealed files, and returns how many movements the store has. Opening the store has
 // already checked the manifest and the log.
 pub fn Store.verify(self) -> Int {
+  claim if succeeds {
+    every stored in @manifest.segments {
+      any Segment.verify(checked, _) returned _ { identical(checked, stored) }
+    }
+  }
+
   for segment in @manifest.segments { segment.verify(@folder) }
   @logged.size + @manifest.segments.sum(segment => segment.live_count())
 }
@@ -304,6 +310,8 @@ spec fn only_masks(before: Segment, after: Segment, references: Set<Name>) -> Bo
 
 // Moves the logged movements into a new segment, and returns how many there were.
 pub fn Store.seal(edit self) -> Size {
+  claim if succeeds { only_adds_written(old @manifest.segments, @manifest.segments) }
+
   var movements = replace(edit @logged, [])
   if not movements.is_empty() {
     number = @manifest.take_number()
@@ -323,6 +331,14 @@ pub fn Store.seal(edit self) -> Size {
   movements.size
 }
 
+// Whether each segment that's new came from Segment.write, which compares its files.
+spec fn only_adds_written(before: [Segment], after: [Segment]) -> Bool {
+  every segment in after {
+    (any earlier in before { identical(earlier, segment) })
+      or any Segment.write returned written { identical(written, segment) }
+  }
+}
+
 // Chooses which of the newest segments to merge, given all their sizes. A segment is left alone
 // while it's larger than all the newer ones together, so that a movement is seldom rewritten.
 fn first_to_merge(sizes: [Int]) -> Size {
@@ -339,6 +355,8 @@ pub data Merged { segments: Size, dropped: Int }
 
 // Merges all the segments into one, and drops their withdrawn movements.
 pub fn Store.merge(edit self) -> Merged {
+  claim if succeeds { only_adds_written(old @manifest.segments, @manifest.segments) }
+
   segments = @manifest.segments.size
   dropped = @manifest.segments.sum(segment => segment.withdrawn.size)
   if segments <= 1 and dropped == 0 { return Merged { segments: 0, dropped } }
