@@ -4,17 +4,38 @@ import io
 import system
 import time
 import ./checked
+import ./log
 import ./manifest
 import ./movement { Day, Flaw, Movement, Name, Span, all_time }
 import ./movement_csv
 import ./order { Order }
 import ./query { Direction, Query }
 import ./report { movement_count }
+import ./sealed_file
+import ./segment
 import ./store
 
 // A store's files are only read by the two functions that test a checksum.
 claim never uses system.Disk.read_at except [checked.read, manifest.Manifest.load, read_csv]
 claim never uses system.Fs.read except [checked.read, manifest.Manifest.load, read_csv]
+
+// They're only changed by these, whose claims say when.
+claim never uses files except [
+  files.read,
+  io.lock,
+  io.make_folders,
+  io.sync_parent,
+  log.Log.append,
+  segment.Segment.write,
+  sealed_file.Writer.add,
+  manifest.Manifest.save,
+  store.remove_unused,
+]
+
+// Nothing is published until all that was written has been synced.
+claim before manifest.Manifest.save(_, _) {
+  after io.File.write_at returned _ { io.File.sync returned _ }
+}
 
 // Console.print can't fail, so output that it lost would end the program like a panic.
 claim never uses Console except [io.with_stdout, cli.read, cli.report]

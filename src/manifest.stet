@@ -38,7 +38,7 @@ pub fn Manifest.segments_within(self, window: Span) -> List<Segment> {
 }
 
 // Whether `name` is the store's log, or a file of one of its segments.
-spec fn Manifest.needs(self, name: Str) -> Bool {
+pub spec fn Manifest.needs(self, name: Str) -> Bool {
   name == @log.file_name() or any live in @segments {
     any order: Order { name == segment.file_name(live.number, order) }
   }
@@ -78,6 +78,12 @@ pub fn Manifest.load(folder: Path) -> Manifest {
 }
 
 pub fn Manifest.save(self, folder: Path) {
+  claim if succeeds {
+    any io.save(_, contents, is_durable) returned _ {
+      is_durable and contents.size >= 4 and contents[4..] == bytes.encode(self)
+    }
+  }
+
   body = bytes.encode(self)
   io.save("{folder}/{file_name}", concat([crc.crc32c(0, body).le_bytes(), body]))
 }

@@ -95,7 +95,7 @@ pub fn change<T: Owned, E>(folder: Path, make: fn(edit Store) -> T fails E) -> T
 
   // This may be repeating a command that was interrupted before its manifest was durable. Even a
   // refusal tells the user what the store holds, so a power cut mustn't take that back.
-  io.sync_parent("{folder}/{manifest.file_name}")
+  io.sync_parent(path_in(folder, manifest.file_name))
 
   // A seal or a merge that stops part way may have filled the disk. If it fails, its files are
   // removed at once, and if it's killed, the next change removes them.
@@ -113,17 +113,25 @@ pub fn change<T: Owned, E>(folder: Path, make: fn(edit Store) -> T fails E) -> T
 
 // This doesn't fail the change, which may have been made already. The next one will try again.
 fn remove_unused(folder: Path, current: Manifest) {
+  claim before io.remove(path, _) {
+    any Manifest.is_unused(_, name) returned _ {
+      path == path_in(folder, name) and not current.needs(name)
+    }
+  }
+
   {
     for name in io.list_names(folder) {
-      if current.is_unused(name) { io.remove("{folder}/{name}") }
+      if current.is_unused(name) { io.remove(path_in(folder, name)) }
     }
   } catch e {
     io.print_error("movegraph: couldn't remove an unused file: {e}")
   }
 }
 
+fn path_in(folder: Path, name: Str) -> Path { "{folder}/{name}" }
+
 fn check_exists(folder: Path) {
-  if not io.exists("{folder}/{manifest.file_name}") { fail Refusal.no_store }
+  if not io.exists(path_in(folder, manifest.file_name)) { fail Refusal.no_store }
 }
 
 fn open(folder: Path) -> Store {
@@ -310,7 +318,13 @@ spec fn only_masks(before: Segment, after: Segment, references: Set<Name>) -> Bo
 
 // Moves the logged movements into a new segment, and returns how many there were.
 pub fn Store.seal(edit self) -> Size {
-  claim if succeeds { only_adds_written(old @manifest.segments, @manifest.segments) }
+  claim if succeeds {
+    after io.File.write_at returned _ { io.File.sync returned _ }
+  }
+
+  claim if succeeds {
+    only_adds_written(old @manifest.segments, @manifest.segments)
+  }
 
   var movements = replace(edit @logged, [])
   if not movements.is_empty() {
@@ -355,7 +369,9 @@ pub data Merged { segments: Size, dropped: Int }
 
 // Merges all the segments into one, and drops their withdrawn movements.
 pub fn Store.merge(edit self) -> Merged {
-  claim if succeeds { only_adds_written(old @manifest.segments, @manifest.segments) }
+  claim if succeeds {
+    only_adds_written(old @manifest.segments, @manifest.segments)
+  }
 
   segments = @manifest.segments.size
   dropped = @manifest.segments.sum(segment => segment.withdrawn.size)
@@ -366,6 +382,10 @@ pub fn Store.merge(edit self) -> Merged {
 
 // Replaces the segments from position `first` on with one, or with none if it would be empty.
 fn Store.merge_from(edit self, first: Size) {
+  claim if succeeds {
+    after io.File.write_at returned _ { io.File.sync returned _ }
+  }
+
   sources = @manifest.segments.split_off(first)
   number = @manifest.take_number()
   merged = Segment.write(@folder, number, @tuning.block_size, (order, edit writer) => {
