@@ -45,5 +45,7 @@
   again, and changes do wait for its second try.
 - `verify` also counts it as damage if a sealed file is out of order, if its index misstates a block,
   or if a mask names a movement that its segment doesn't have.
+- Every command counts it as damage if the log reuses a reference that's live in it, or withdraws one
+  that isn't.
 - A seal or a merge whose own checks fail stops with a panic (exit code 101), and changes nothing.
 - `init` needs a folder that's new or empty, and leaves an existing store as it is.

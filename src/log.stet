@@ -1,7 +1,7 @@
 // The log holds the movements that haven't been sealed yet.
 import bytes { Bytes }
 import io
-import ./checked { Extent }
+import ./checked { Damaged, Extent }
 import ./movement { Movement, Name }
 
 // A withdrawal here is of a movement that's earlier in the same log.
@@ -25,8 +25,10 @@ pub fn Log.replay(self, folder: Path) -> List<Movement> {
   while at < contents.size {
     entry = bytes.try_decode_at<Entry>(contents, edit at) else fail checked.unreadable(file.name)
     match take entry {
-      :logged(movement) => movements[movement.reference] = movement
-      :withdrawn(reference) => _ = movements.swap_remove(reference)
+      :logged(movement) if not movements.has(movement.reference) =>
+        movements[movement.reference] = movement
+      :withdrawn(reference) if movements.has(reference) => _ = movements.swap_remove(reference)
+      else => fail Damaged { file: file.name, problem: "its entries contradict each other" }
     }
   }
 
