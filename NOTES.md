@@ -4,12 +4,25 @@
 - **Does "after a given day" include that day?** Here it does, and the option is named `--since` to
   say so. Dates have no time of day, and a contact that's missed costs more than one too many. For
   the same reason, stock can leave a property on the day that it arrived.
+- **Is it the leaving or the receiving that has to be "after a given day"?** Here it's the leaving:
+  stock that left Ash on the 4th and reached Birch on the 6th doesn't make Birch a contact
+  `--since` the 5th, in either direction. That suits the day on which a farm was infected. The other
+  reading would also list the properties that such stock reached.
 - **What's the "earliest possible contact" in a backward trace?** Here it's the earliest day on
   which the listed property's stock could have reached the traced farm. So a backward trace from B
   and a forward trace from A give the pair the same date. The other reading, the last day on which
   stock could have left the listed property, finds the same properties with other dates.
 - **May a withdrawn movement's reference be used again?** Here it may, so that a wrong movement can
   be corrected. So importing an old file again brings back any of its movements that were withdrawn.
+  To refuse that, the store would have to remember every withdrawal, even after a merge.
+- **What if an older manifest is put back?** Here that's taken as restoring a backup, and not as
+  damage. If its files are still there, the store answers as it did then, `verify` passes, and the
+  next change, even a refused one, removes the segments that were sealed since. Those look just like
+  an interrupted seal's. They could be set aside instead, but then a crash would leave files for
+  someone to clear by hand.
+- **Are two names that look alike one property?** Here they aren't, so a chain breaks between `Ash`
+  and `ash`, between the two ways that Unicode can spell `Tŷ`, or at an invisible character. Folding
+  them together could join properties that really differ.
 
 ## Rules that must always hold
 1. A chain never uses a movement that left before the previous one arrived.
@@ -20,6 +33,7 @@
 5. A change that was acknowledged is never lost, and one that was interrupted is made whole or not
    at all.
 6. A damaged file gives an error, and never a wrong answer.
+7. What a change says about the store, even in a refusal, still holds after a power cut.
 
 ## Other rules
 - A trace uses only movements that both left and arrived within its dates. So one that's still on
@@ -45,7 +59,6 @@
   again, and changes do wait for its second try.
 - `verify` also counts it as damage if a sealed file is out of order, if its index misstates a block,
   or if a mask names a movement that its segment doesn't have.
-- Every command counts it as damage if the log reuses a reference that's live in it, or withdraws one
-  that isn't.
+- A log counts as damaged if it reuses a reference that's live in it, or withdraws one that isn't.
 - A seal or a merge whose own checks fail stops with a panic (exit code 101), and changes nothing.
 - `init` needs a folder that's new or empty, and leaves an existing store as it is.

@@ -83,12 +83,13 @@ proofs start from the manifest, the log's movements and each file's index as the
 
 **Proved of the files:**
 - Neither a seal, a merge nor `verify` succeeds without comparing all three files of each segment
-  that it writes or checks.
-- A change only succeeds once its manifest has been saved, and only then clears away the files that
-  it replaced. The test for a replaced file never picks one that the manifest names. The removal
-  itself is only tested.
-- Adding to the log and finishing a sealed file both end with a sync, and adding to the log leaves
-  its earlier entries alone.
+  that it writes or checks, and `verify` checks every segment.
+- A change only succeeds once a manifest has been saved durably, and none is saved until a sync has
+  followed every write to the log or a sealed file. That it's the same file that's synced is only
+  tested.
+- Files are only cleared away once the current manifest has been saved or synced, and never one that
+  it names. That unused files do get removed is only tested.
+- Adding to the log leaves its earlier entries alone.
 - A store's bytes are only read by two functions, and both fail unless a checksum matches.
 
 **Checked on every seal and merge,** before anything is published:
@@ -103,5 +104,6 @@ Tests set off each of those checks, and `verify`'s checks of order, indexes, con
 and any mix of seals and merges; that a withdrawal from the log lasts; that a reference names one
 movement; that `list` is sorted and has no repeats; which of several equally early chains is shown,
 and that a farm isn't its own contact; that a change is made whole or not at all through kills,
-power cuts and failing disks; commands running at once; that damage gives an error and never a wrong
-answer; and reading the input and printing the answers.
+power cuts and failing disks; commands running at once, and that readers don't hold up a change;
+that a refusal still holds after a power cut; that damage gives an error and never a wrong answer;
+and reading the input and printing the answers.

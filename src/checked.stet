@@ -1,7 +1,7 @@
 // Reads parts of files against their checksums.
 //
 // A checksum is kept by whatever points to the bytes, and not beside them. So everything hangs from
-// the manifest, and a file that's whole but stale, or from another store, counts as damaged too.
+// the manifest, and any other file that's stale, or from another store, counts as damaged too.
 import crc
 import io
 

@@ -19,7 +19,7 @@ import ./store
 claim never uses system.Disk.read_at except [checked.read, manifest.Manifest.load, read_csv]
 claim never uses system.Fs.read except [checked.read, manifest.Manifest.load, read_csv]
 
-// They're only changed by these, whose claims say when.
+// They're only changed by these.
 claim never uses files except [
   files.read,
   io.lock,
