@@ -44,8 +44,8 @@ Cedar isn't a contact of Ash, because W2 left Birch before W1 arrived there.
 | `status`, `verify` | Lists the segments with their dates, or checks every file |
 
 It exits with 1 if it refuses the request, 2 for a wrong command line, and 3 if a file is damaged or
-can't be read or written. Several commands can use a store at once. Changes take turns, and a command
-that only reads answers as of one moment, without making them wait.
+can't be read or written. Several commands can use a store at once. Changes take turns. A command
+that only reads answers as of one moment, and only makes them wait if it has had to start again.
 
 ## How it's stored
 New movements go in a log. A segment has the same movements in three sealed files: by sender, by

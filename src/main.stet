@@ -32,6 +32,8 @@ claim never uses files except [
   store.remove_unused,
 ]
 
+claim never uses store.remove_unused except [store.change]
+
 // Nothing is published until all that was written has been synced.
 claim before manifest.Manifest.save(_, _) {
   after io.File.write_at returned _ { io.File.sync returned _ }
