@@ -123,6 +123,56 @@ test "a trace's window includes its first and last days" with scenarios {
   })
 }
 
+const waybills = """
+  reference,sender,receiver,departed,arrived
+  W1,Ash,Birch,2027-01-04,2027-01-06
+  W2,Birch,Cedar,2027-01-06,2027-01-07
+  W3,Ash,Dale,2027-01-03,2027-01-04
+  W4,Dale,Cedar,2027-01-02,2027-01-05
+  W5,Ash,Elm,2026-11-20,2027-01-05
+  W6,Birch,Fir,2027-01-05,2027-01-08
+  W7,Ash,Birch,2027-01-08,
+  W8,Cedar,Gum,2027-01-08,2027-01-10
+
+  """
+
+// Imports the CSV into the store in db, which has to succeed, and returns what that printed.
+fn imported(csv: Str) -> Text {
+  outcome = run_command("db import -", input: csv)
+  expect (outcome.exit_code, outcome.stderr) == (0, "")
+  outcome.stdout
+}
+
+test "stock that was on the road on a trace's first day counts" with scenarios {
+  is_sealed = each(false, true)
+  with_store([], () => {
+    expect imported(waybills) == "added 8 movements\n"
+    if is_sealed { expect output("seal") == "sealed 8 movements\n" }
+    expect output("forward Ash --since 2027-01-05 --until 2027-01-09") == """
+      2027-01-05 Elm
+        W5: Ash -> Elm, left 2026-11-20, arrived 2027-01-05
+      2027-01-06 Birch
+        W1: Ash -> Birch, left 2027-01-04, arrived 2027-01-06
+      2027-01-07 Cedar
+        W1: Ash -> Birch, left 2027-01-04, arrived 2027-01-06
+        W2: Birch -> Cedar, left 2027-01-06, arrived 2027-01-07
+
+      """
+
+    expect output("backward Birch --since 2027-01-05 --brief") == "2027-01-06 Ash\n"
+    expect output("backward Cedar --since 2027-01-05") == """
+      2027-01-05 Dale
+        W4: Dale -> Cedar, left 2027-01-02, arrived 2027-01-05
+      2027-01-07 Ash
+        W1: Ash -> Birch, left 2027-01-04, arrived 2027-01-06
+        W2: Birch -> Cedar, left 2027-01-06, arrived 2027-01-07
+      2027-01-07 Birch
+        W2: Birch -> Cedar, left 2027-01-06, arrived 2027-01-07
+
+      """
+  })
+}
+
 test "a mistyped farm isn't taken for one with no contacts" with scenarios {
   with_store(district, () => {
     expect output("forward Dale") == ""
