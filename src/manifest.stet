@@ -30,7 +30,9 @@ pub fn Manifest.segments_within(self, window: Span) -> List<Segment> {
   claim every kept in result { @segments.has(kept) }
   claim every stored in @segments {
     every movement: Movement {
-      if stored.summary.covers(movement) and window.covers(movement.span()) { result.has(stored) }
+      if stored.summary.covers(movement) and window.first <= movement.arrived <= window.last {
+        result.has(stored)
+      }
     }
   }
 

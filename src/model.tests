@@ -36,7 +36,7 @@ pub fn earliest_contact(movements: [Movement], source: Str, target: Str, window:
         earlier.receiver == movement.sender and earlier.arrived <= movement.departed
       })
 
-      is_in_window = window.first <= movement.departed and movement.arrived <= window.last
+      is_in_window = window.first <= movement.arrived <= window.last
       if is_exposed and is_in_window { carriers.push_unique(movement) }
     }
   }

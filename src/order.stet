@@ -26,7 +26,7 @@ pub spec fn Order.is_grouped(self, movements: [Movement]) -> Bool {
 
 // Whether a lookup of these keys and days asks for the movement.
 pub spec fn Order.wants(self, keys: [Str], window: Span, movement: Movement) -> Bool {
-  keys.has(@key(movement)) and window.first <= movement.departed and movement.arrived <= window.last
+  keys.has(@key(movement)) and window.first <= movement.arrived <= window.last
 }
 
 // Within a group, movements are in order of date. No two in a store have the same rank.

@@ -20,7 +20,7 @@ pub spec fn is_chain(chain: [Movement]) -> Bool {
 // this, so it's written without the mirroring below.
 pub spec fn Query.is_contact(self, chain: [Movement], property: Str) -> Bool {
   is_chain(chain)
-    and chain.all(link => @window.first <= link.departed and link.arrived <= @window.last)
+    and chain.all(link => @window.first <= link.arrived <= @window.last)
     and match @direction {
       :forward => chain[0].sender == @farm and chain[chain.size - 1].receiver == property
       :backward => chain[0].sender == property and chain[chain.size - 1].receiver == @farm

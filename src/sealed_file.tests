@@ -40,9 +40,7 @@ test "a lookup finds what a filter would, wherever the blocks end" (
     file = SealedFile.open("sealed", order, index)
     expect file.verify().count == movements.size
     expect file.find(keys, window) == movements.filter(movement => {
-      keys.has(order.key(movement))
-        and since <= movement.departed
-        and movement.arrived <= since + days
+      keys.has(order.key(movement)) and since <= movement.arrived <= since + days
     })
   }
 }

@@ -79,7 +79,8 @@ fn check_against_model(movements: [Movement], query: Query) {
     day = found.day(property) else continue
     chain = found.chain(property)
     expect model.is_journey(chain, source, target, day)
-    expect chain.all(movement => movements.has(movement) and query.window.covers(movement.span()))
+    expect chain.all(movement => movements.has(movement))
+    expect chain.all(movement => query.window.first <= movement.arrived <= query.window.last)
     expect chain == reordered.chain(property)
   }
 }

@@ -22,9 +22,10 @@ def date(day):
 
 def earliest_contacts(by_departure, source, since):
     """Sweeps each day's departures until they bring no more contacts."""
-    reached = {source: since}
-    for day, rows in by_departure:
-        changed = day >= since
+    reached = {source: ""}
+    for day, departures in by_departure:
+        rows = [row for row in departures if row[4] >= since]
+        changed = True
         while changed:
             changed = False
             for _, sender, receiver, _, arrived in rows:
@@ -41,10 +42,10 @@ def checked_trace(live, direction, farm, since):
         heading, *lines = entry.split("\n")
         day, name = heading.split(" ")
         place, target = (farm, name) if direction == "forward" else (name, farm)
-        now = since
+        now = ""
         for line in lines:
             leg = LEG.fullmatch(line).groups()
-            assert leg in live and leg[1] == place and leg[3] >= now, entry
+            assert leg in live and leg[1] == place and leg[3] >= now and leg[4] >= since, entry
             place, now = leg[2], leg[4]
         assert (place, now) == (target, day), entry
         contacts[name] = day
