@@ -4,10 +4,6 @@
 - **Does "after a given day" include that day?** Here it does, and the option is named `--since` to
   say so. Dates have no time of day, and a contact that's missed costs more than one too many. For
   the same reason, stock can leave a property on the day that it arrived.
-- **Is it the leaving or the receiving that has to be "after a given day"?** Here it's the leaving:
-  stock that left Ash on the 4th and reached Birch on the 6th doesn't make Birch a contact
-  `--since` the 5th, in either direction. That suits the day on which a farm was infected. The other
-  reading would also list the properties that such stock reached.
 - **What's the "earliest possible contact" in a backward trace?** Here it's the earliest day on
   which the listed property's stock could have reached the traced farm. So a backward trace from B
   and a forward trace from A give the pair the same date. The other reading, the last day on which
@@ -26,8 +22,8 @@
 
 ## Rules that must always hold
 1. A chain never uses a movement that left before the previous one arrived.
-2. No property that stock could have reached is left out, and each contact date is the earliest
-   possible.
+2. No property is left out that a chain of movements arriving within the dates could reach, and each
+   contact date is the earliest possible.
 3. The forward and backward files always describe exactly the same movements.
 4. A withdrawn movement is never in an answer, and sealing or merging changes no answer.
 5. A change that was acknowledged is never lost, and one that was interrupted is made whole or not
@@ -36,8 +32,6 @@
 7. What a change says about the store, even in a refusal, still holds after a power cut.
 
 ## Other rules
-- A trace uses only movements that both left and arrived within its dates. So one that's still on
-  the road at `--since` or `--until` doesn't count.
 - Contacts are listed by date and then by name, and a chain is in the order of travel. The traced
   farm isn't its own contact. Of several equally early chains, one is shown.
 - Tracing a farm that no movement names is refused, so that a typing mistake can't look like a

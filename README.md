@@ -31,6 +31,10 @@ merged 1 segment, and dropped 1 withdrawn movement
 
 Cedar isn't a contact of Ash, because W2 left Birch before W1 arrived there.
 
+In both directions, a movement counts if it **arrived** within the trace's dates, including both
+ends, however long before them it left. So `forward Ash --since 2027-01-05` would have listed Birch
+too, and `--until 2027-01-05` wouldn't.
+
 | `movegraph STORE …` | What it does |
 |-|-|
 | `init` | Creates an empty store in the folder STORE |
@@ -39,7 +43,7 @@ Cedar isn't a contact of Ash, because W2 left Birch before W1 arrived there.
 | `withdraw REFERENCE...` | Takes movements back |
 | `seal` | Moves the log into a new segment of sealed files |
 | `merge` | Merges the segments into one, and drops withdrawn movements from the disk |
-| `forward FARM`, `backward FARM` | Lists each contact's earliest day, with a chain. `--since DATE` and `--until DATE` limit the days, and `--brief` leaves out the chains |
+| `forward FARM`, `backward FARM` | Lists each contact's earliest day, with a chain. `--since DATE` and `--until DATE` limit the days of arrival, and `--brief` leaves out the chains |
 | `list` | Prints the movements as CSV, `--by sender`, `receiver` or `reference` |
 | `status`, `verify` | Lists the segments with their dates, or checks every file |
 
@@ -61,17 +65,17 @@ held in memory, so all five million in one file took 15 s and 1.7 GB.
 The proofs are about commands that finish. That they do finish, and accept what's valid, is tested.
 
 **Proved of a trace,** forward or backward:
-- Each chain joins the farm to its property within the trace's dates, and arrives on the day that's
-  reported. No movement in it left before the previous one arrived.
+- Each chain joins the farm to its property, and arrives on the day that's reported. Every movement
+  in it arrived within the trace's dates, and none left before the previous one arrived.
 - Each chain is made of movements that the store supplied.
 - No chain of the movements that the store supplies reaches a property that isn't listed, or makes a
-  contact earlier than the one that's reported. The trace asks for every property's movements that
-  could matter.
+  contact earlier than the one that's reported, however early it left. The trace asks for every
+  property's movements that could matter.
 
 **Proved of what the store supplies:**
-- For each property, a trace is given just its movements within the dates, from the log and the
-  sealed files, without any that are masked. So no block that's skipped has one that's wanted. A
-  segment is only skipped if its dates in the manifest are outside the trace's.
+- For each property, a trace is given just its movements that arrived within the dates, from the log
+  and the sealed files, without any that are masked. So no block that's skipped has one that's
+  wanted. A segment is only skipped if its dates in the manifest are outside the trace's.
 - Reading through a set of segments, as `list` and `merge` do, gives every movement that isn't
   masked, and none that is.
 - A withdrawal masks each sealed movement that it names and no other, and undoes no earlier mask.

@@ -28,9 +28,9 @@ pub spec fn Backlog.may_hold(self, movement: Movement) -> Bool {
   @waiting.get(@query.direction.near(movement)) is not some(movements) or movements.has(movement)
 }
 
-// Whether the movement could be stored, and is within the trace's window.
+// Whether the movement could be stored, and arrived within the trace's window.
 pub spec fn Backlog.counts(self, movement: Movement) -> Bool {
-  could_be_stored(@answers, @query.direction, movement) and @query.window.covers(movement.span())
+  could_be_stored(@answers, @query.direction, movement) and movement.arrived_within(@query.window)
 }
 
 pub spec fn Backlog.was_given(self, movement: Movement) -> Bool {

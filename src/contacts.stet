@@ -20,7 +20,7 @@ pub type Contacts {
 // Whether `movement` can come next after the step `previous`, or first if that's none.
 pub spec fn can_follow(query: Query, steps: [Step], previous: Size?, movement: Movement) -> Bool {
   direction = query.direction
-  query.window.covers(movement.span()) and match previous {
+  movement.arrived_within(query.window) and match previous {
     none => direction.near(movement) == query.farm
     some(at) => at < steps.size
       and direction.near(movement) == direction.far(steps[at].movement)
@@ -113,7 +113,7 @@ pub fn Contacts.chain(self, property: Str) -> List<Movement> {
           }
     }
 
-    invariant every link in chain { @query.window.covers(link.span()) and @has_used(link) }
+    invariant every link in chain { link.arrived_within(@query.window) and @has_used(link) }
     invariant every i in 1..chain.size {
       direction.far(chain[i]) == direction.near(chain[i - 1])
         and direction.end(chain[i]) <= direction.start(chain[i - 1])

@@ -66,7 +66,7 @@ Command is cli.Cli { import_csv as "import" }
 type References = List<Name> where it.size > 0
 
 data Tracing {
-  since: time.Date?,  // use only movements that left on or after this day
+  since: time.Date?,  // use only movements that arrived on or after this day
   until: time.Date?,  // use only movements that arrived on or before this day
   brief: Bool,        // leave out the chains
 } where first_day(since) <= last_day(until), "--since is after --until"

@@ -115,9 +115,12 @@ test "a trace's window includes its first and last days" with scenarios {
   with_store(district, () => {
     expect output("forward Ash --brief --since 2027-01-04 --until 2027-01-07")
       == "2027-01-06 Birch\n2027-01-07 Dale\n"
-    expect output("forward Ash --brief --since 2027-01-05") == "2027-01-09 Dale\n"
+    expect output("forward Ash --brief --since 2027-01-06") == "2027-01-06 Birch\n2027-01-07 Dale\n"
+    expect output("forward Ash --brief --since 2027-01-07") == "2027-01-09 Dale\n"
     expect output("forward Ash --brief --until 2027-01-06") == "2027-01-06 Birch\n"
     expect output("backward Dale --brief --since 2027-01-06")
+      == "2027-01-07 Ash\n2027-01-07 Birch\n"
+    expect output("backward Dale --brief --since 2027-01-07")
       == "2027-01-07 Birch\n2027-01-09 Ash\n"
     expect run_command("db forward Ash --since 2027-01-05 --until 2027-01-04").exit_code == 2
   })

@@ -25,7 +25,7 @@ pub fn Manifest.take_number(edit self) -> Size {
   @next_number - 1
 }
 
-// Returns the segments that could hold a movement within `window`.
+// Returns the segments that could hold a movement that arrived within `window`.
 pub fn Manifest.segments_within(self, window: Span) -> List<Segment> {
   claim every kept in result { @segments.has(kept) }
   claim every stored in @segments {

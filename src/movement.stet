@@ -46,6 +46,11 @@ pub fn Movement.new(
 
 pub fn Movement.span(self) -> Span { Span { first: @departed, last: @arrived } }
 
+// Whether a trace of these days counts the movement. It doesn't matter when it left.
+pub fn Movement.arrived_within(self, window: Span) -> Bool {
+  window.first <= @arrived <= window.last
+}
+
 pub fn date_of(day: Day) -> time.Date { time.Date.from_day_number(day) }
 
 // The days from `first` to `last`, including both.

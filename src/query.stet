@@ -6,7 +6,7 @@ import ./movement { Movement, Name, Span }
 
 pub type Direction = forward | backward
 
-// Only movements that both left and arrived within `window` count.
+// Only movements that arrived within `window` count, however long before it they left.
 pub data Query { direction: Direction, farm: Name, window: Span }
 
 // Each movement leaves from where the one before it arrived, and not before that one arrived.
@@ -65,5 +65,5 @@ pub fn Direction.end(self, movement: Movement) -> Int {
 
 // Whether a trace that's at `property` could take `movement`, if it were in time.
 pub fn Query.leads_from(self, property: Str, movement: Movement) -> Bool {
-  @direction.near(movement) == property and @window.covers(movement.span())
+  @direction.near(movement) == property and movement.arrived_within(@window)
 }

@@ -195,8 +195,8 @@ fn is_in_order(order: Order, previous: Movement?, movements: [Movement]) -> Bool
   true
 }
 
-// Returns the movements within `window` that have one of the keys, which have to be sorted. It only
-// reads the blocks that could hold any, and each of those once.
+// Returns the movements that arrived within `window` and have one of the keys, which have to be
+// sorted. It only reads the blocks that could hold any, and each of those once.
 pub fn SealedFile.find(self, keys: [Str], window: Span) -> List<Movement> {
   proved require is_ascending(keys)
 
@@ -223,7 +223,7 @@ pub fn SealedFile.find(self, keys: [Str], window: Span) -> List<Movement> {
         (@stores(whole, movement) and @order.wants(keys, window, movement))
           == (found.has(movement)
             or keys_left.has(@order.key(movement))
-              and window.covers(movement.span())
+              and movement.arrived_within(window)
               and any block in blocks_left { block.stores(whole, movement) })
       }
     }
@@ -303,11 +303,11 @@ fn SealedFile.find_in(self, block: Block, keys: [Str], window: Span) -> List<Mov
       invariant every movement: Movement {
         found.has(movement)
           == (before.has(movement)
-            or has_row_for(group[..at], movement) and window.covers(movement.span()))
+            or has_row_for(group[..at], movement) and movement.arrived_within(window))
       }
 
       movement = row.movement() else fail checked.unreadable(@file.name)
-      if window.covers(movement.span()) { found.push(movement) }
+      if movement.arrived_within(window) { found.push(movement) }
     }
   }
 

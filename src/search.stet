@@ -2,7 +2,7 @@
 import ./backlog { Backlog }
 import ./contacts { Contacts }
 import ./frontier { Frontier, Visit, is_real, property_of }
-import ./movement { Movement, Name }
+import ./movement { Movement, Name, all_time }
 import ./query { Answers, Query, could_be_stored, was_supplied }
 
 part search_proof
@@ -61,7 +61,8 @@ spec fn adds_what_was_read(before: Answers, after: Answers) -> Bool {
 
 type Search { frontier: Frontier, backlog: Backlog }
 
-// Going forward, one visit to the farm at the start of the window finds everything.
+// Going forward, one visit to the farm finds everything. It's on the first day of all, since stock
+// that arrived within the window may have left at any time.
 fn Search.spread_forward<E>(edit self, read: fn(Str) -> List<Movement> fails E) {
   proved require @is_in_step() and @backlog.query.direction is :forward
   proved require @frontier.farm_time == Int.max_value()
@@ -72,7 +73,7 @@ fn Search.spread_forward<E>(edit self, read: fn(Str) -> List<Movement> fails E) 
       and @backlog.query == old @backlog.query
   }
 
-  @spread(@backlog.query.window.first, read)
+  @spread(all_time.first, read)
   prove every chain: List<Movement>, property: Name {
     if @should_find(chain, property) { @has_found(chain, property) }
   } by {

@@ -63,6 +63,14 @@ test "the first and last possible days can be traced" {
   expect summary(:backward, "C", rows) == "A {last} by 0,1; B {last} by 1"
 }
 
+test "a movement counts however long it was on the road" {
+  Span { first, last } = all_time
+  slow = Movement { reference: "W1", sender: "A", receiver: "B", departed: first, arrived: last }
+  window = Span { first: last, last }
+  expect trace_list([slow], Query { direction: :forward, farm: "A", window }).chain("B") == [slow]
+  expect trace_list([slow], Query { direction: :backward, farm: "B", window }).chain("A") == [slow]
+}
+
 fn check_against_model(movements: [Movement], query: Query) {
   found = trace_list(movements, query)
   reordered = trace_list(movements.reversed(), query)

@@ -178,7 +178,7 @@ fn trace_in(adjacency: View, query: Query) -> Contacts {
   }
 
   // The search's own claims are relative to its answers. Each answer has all of the property's
-  // movements in the window, and none that was withdrawn.
+  // movements that arrived in the window, and none that was withdrawn.
   claim before backlog.Backlog.add(_, property, answer) {
     every images: Images, movement: Movement {
       if adjacency.reads_from(images) {

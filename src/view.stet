@@ -62,7 +62,7 @@ pub fn View.open(
   View { order, logged, files }
 }
 
-// Returns the movements within `window` that have one of the keys.
+// Returns the movements that arrived within `window` and have one of the keys.
 pub fn View.find(self, keys: [Str], window: Span) -> List<Movement> {
   proved require is_ascending(keys)
   claim never uses files except [files.read]
@@ -106,7 +106,7 @@ fn View.find_logged(self, keys: [Str], window: Span) -> List<Movement> {
 
     rest = @logged[@logged.partition_point(movement => @order.key(movement) < key)..]
     group = rest[..rest.partition_point(movement => @order.key(movement) <= key)]
-    found.append(group.filter(movement => window.covers(movement.span())))
+    found.append(group.filter(movement => movement.arrived_within(window)))
   }
 
   found
