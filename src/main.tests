@@ -272,6 +272,46 @@ test "an import finds columns by their headings, and skips repeats" with scenari
   })
 }
 
+test "importing a file again doesn't bring back what was withdrawn" with scenarios {
+  steps: List<Text> = each(
+    ["withdraw W1 W7"],
+    ["withdraw W1 W7", "seal"],
+    ["seal", "withdraw W1 W7"],
+    ["seal", "withdraw W1 W7", "merge"],
+  )
+
+  with_store([], () => {
+    _ = imported(waybills)
+    for command in steps { _ = output(command) }
+    before = output("list")
+    expect imported(waybills)
+      == "added 0 movements, and skipped 6 repeats and 2 withdrawn movements\n"
+    expect output("list") == before
+  })
+}
+
+test "a file can have a withdrawn row beside its correction" with scenarios {
+  with_store([], () => {
+    _ = imported(waybills)
+    _ = output("seal")
+    expect output("withdraw W1 W7") == "withdrew 2 movements\n"
+    expect output("merge") == "merged 1 segment, and dropped 2 withdrawn movements\n"
+    expect imported("{waybills}W1,Ash,Birch,2027-01-04,2027-01-05\n")
+      == "added 1 movement, and skipped 6 repeats and 2 withdrawn movements\n"
+    expect output("backward Birch --brief") == "2027-01-05 Ash\n"
+  })
+}
+
+test "only add puts a withdrawn movement back" with scenarios {
+  file = "{header}W1,Ash,Birch,2027-01-04,\n"
+  with_store(["add W1 Ash Birch 2027-01-04", "withdraw W1"], () => {
+    expect imported(file) == "added 0 movements, and skipped 1 withdrawn movement\n"
+    expect run_command("db forward Ash") == refusal("no movement is from or to Ash")
+    expect output("add W1 Ash Birch 2027-01-04") == "added 1 movement\n"
+    expect imported(file) == "added 0 movements, and skipped 1 repeat\n"
+  })
+}
+
 test "one bad row stops a whole import" with scenarios {
   (row, message) = each(
     ("W2,Ash,Birch,2027-01-04,2027-01-03", "a movement can't arrive before it leaves, on line 3"),
