@@ -1,4 +1,5 @@
-// A slow and obvious model of tracing, written from the spec, and small worlds to try it on.
+// A slow and obvious model of tracing and importing, written from the spec, and small worlds to try
+// it on.
 import random
 import ./movement { Day, Movement, Name, Span }
 
@@ -54,4 +55,30 @@ pub fn is_journey(chain: [Movement], source: Str, target: Str, day: Day) -> Bool
   }
 
   first.sender == source and last.receiver == target and last.arrived == day
+}
+
+// What a store should hold, and every movement that has ever been withdrawn from it.
+pub data Register { live: List<Movement> = [], withdrawn: List<Movement> = [] }
+
+// Returns how many of the movements are new, or none if they're refused.
+pub fn Register.add(edit self, movements: [Movement]) -> Int? {
+  var after = copy @live
+  for movement in movements { after.push_unique(movement) }
+  if Set.of(after.map(movement => movement.reference)).size < after.size { return none }
+  added = after.size - @live.size
+  @live = after
+  added
+}
+
+// Returns how many rows are new and how many are skipped as withdrawn, or none if they're refused.
+pub fn Register.import_rows(edit self, rows: [Movement]) -> (Int, Int)? {
+  others = rows.filter(row => @live.has(row) or not @withdrawn.has(row))
+  (try @add(others), rows.size - others.size)
+}
+
+// Returns false if no movement has the reference.
+pub fn Register.withdraw(edit self, reference: Str) -> Bool {
+  at = @live.find_where(movement => movement.reference == reference) else return false
+  @withdrawn.push(@live.remove(at))
+  true
 }
