@@ -42,7 +42,7 @@ too, and `--until 2027-01-05` wouldn't.
 | `import FILE` | Logs all the movements in a CSV file, or none. `-` is standard input. The columns are reference, sender, receiver, departed and arrived, which is left empty for the same day |
 | `withdraw REFERENCE...` | Takes movements back |
 | `seal` | Moves the log into a new segment of sealed files |
-| `merge` | Merges the segments into one, and drops withdrawn movements from the disk |
+| `merge` | Merges the segments into one, and drops withdrawn movements from its files |
 | `forward FARM`, `backward FARM` | Lists each contact's earliest day, with a chain. `--since DATE` and `--until DATE` limit the days of arrival, and `--brief` leaves out the chains |
 | `list` | Prints the movements as CSV, `--by sender`, `receiver` or `reference` |
 | `status`, `verify` | Lists the segments with their dates, or checks every file |
@@ -55,7 +55,8 @@ that only reads answers as of one moment, and only makes them wait if it has had
 New movements go in a log. A segment has the same movements in three sealed files: by sender, by
 receiver and by reference. The manifest names the log and the segments, with their date spans,
 checksums and masks of withdrawn movements, and a change is published by replacing it. A trace reads
-only the blocks of the properties that it reaches, within its dates.
+only the blocks of the properties that it reaches, within its dates. Each withdrawn movement is also
+kept for good in 000000.withdrawn, whose size and checksum are in the manifest too.
 
 With five million movements among 200,000 properties (650 MB), a trace of the last two months took
 0.4 s, and one of all five years took up to 10 s and 930 MB. A merge took 4 s and 26 MB. An import is

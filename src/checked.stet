@@ -1,4 +1,4 @@
-// Reads parts of files against their checksums.
+// Reads parts of files against their checksums, and adds to them.
 //
 // A checksum is kept by whatever points to the bytes, and not beside them. So everything hangs from
 // the manifest, and any other file that's stale, or from another store, counts as damaged too.
@@ -29,6 +29,16 @@ pub fn read(file: io.File, extent: Extent) -> List<u8> {
     else fail Damaged { file: file.name, problem: "it has been cut short" }
   if crc.crc32c(0, contents) != extent.checksum { fail bad_checksum(file.name) }
   contents
+}
+
+// Durably writes `more` after `extent`, which starts the file, in place of whatever was there.
+// Returns the extent that covers both.
+pub fn append(path: Path, extent: Extent, more: [u8]) -> Extent {
+  file = io.open_to_write(path)
+  file.resize(extent.size)
+  file.write_at(extent.size, more)
+  file.sync()
+  extent.plus(more)
 }
 
 pub fn bad_checksum(file: Str) -> Damaged { Damaged { file, problem: "a checksum doesn't match" } }

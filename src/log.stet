@@ -51,10 +51,6 @@ pub fn Log.append(edit self, folder: Path, entries: [Entry]) {
   var encoded = List<u8>()
   for entry in entries { bytes.encode_to(entry, edit encoded) }
 
-  file = io.open_to_write("{folder}/{@file_name()}")
-  file.resize(@extent.size)
-  file.write_at(@extent.size, encoded)
-  file.sync()
+  @extent = checked.append("{folder}/{@file_name()}", @extent, encoded)
   @entry_count += entries.size
-  @extent = @extent.plus(encoded)
 }

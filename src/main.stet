@@ -14,6 +14,7 @@ import ./report { movement_count }
 import ./sealed_file
 import ./segment
 import ./store
+import ./withdrawals
 
 // A store's files are only read by the two functions that test a checksum.
 claim never uses system.Disk.read_at except [checked.read, manifest.Manifest.load, read_csv]
@@ -26,6 +27,7 @@ claim never uses files except [
   io.make_folders,
   io.sync_parent,
   log.Log.append,
+  withdrawals.Withdrawals.append,
   segment.Segment.write,
   sealed_file.Writer.add,
   manifest.Manifest.save,

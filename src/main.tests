@@ -1,4 +1,5 @@
 // These tests run the real main on a simulated machine.
+import codec
 import random
 import server/scenarios {
   CommandResult, check_all_or_nothing, check_concurrent, count_files_containing, read_file,
@@ -241,13 +242,14 @@ test "a movement is corrected by withdrawing it and adding it again" with scenar
   })
 }
 
-test "a merge drops withdrawn movements from the disk, and changes no answer" with scenarios {
+test "a merge drops withdrawn movements from the segments, and changes no answer" with scenarios {
   with_store([district[0], district[1], "seal", district[2], "seal", "withdraw W2"], () => {
     questions = ["forward Ash", "backward Dale", "list"]
     before = questions.map(question => output(question))
-    expect count_files_containing("Cedar") == 3
+    expect count_files_containing("Cedar") == 4
     expect output("merge") == "merged 2 segments, and dropped 1 withdrawn movement\n"
-    expect count_files_containing("Cedar") == 0
+    expect count_files_containing("Cedar") == 1
+    expect (read_file_bytes(withdrawn_file) else []).contains("Cedar")
     expect questions.map(question => output(question)) == before
     expect output("merge") == "merged 0 segments, and dropped 0 withdrawn movements\n"
   })
@@ -416,6 +418,47 @@ test "an import needs every column" with scenarios {
   })
 }
 
+// The files, in base64, that were written before withdrawals were remembered. W1 and W2 were
+// sealed, W2 was withdrawn, and W3 was logged.
+const older_store: List<(Text, Text)> = [
+  (
+    "000002.by-receiver",
+    "ogXcDDp0G6k90yD9RUJpcmNoQ0FzaEJXMRlWURlWUUVDZWRhckVCaXJjaEJXMhlXURlXUYHOt6EE10bA"
+      + "q0O0ZPpFQmlyY2iCwJD4uxlWURlXUUVDZWRhcoOHqwLH/PobQNOQogAYNA==",
+  ),
+  (
+    "000002.by-reference",
+    "ogXcDDp0G6k90yD9RUJpcmNoQ0FzaEJXMRlWURlWUUVDZWRhckVCaXJjaEJXMhlXURlXUYHOt6EE10bA"
+      + "q0O0ZPpCVzGCwJD4uxlWURlXUUJXMoOHqwLH/PobQNOQogAYNA==",
+  ),
+  (
+    "000002.by-sender",
+    "ogXcDDp0G6k90yD9RUJpcmNoQ0FzaEJXMRlWURlWUUVDZWRhckVCaXJjaEJXMhlXURlXUYHOt6EE10bA"
+      + "q0O0ZPpDQXNogsCQ+LsZVlEZV1FFQmlyY2iDh6sCx/z6G0DTkKIAGDQ=",
+  ),
+  ("000003.log", "wUmKhdwMOnQbqT3TIP1ERGFsZUVCaXJjaEJXMxlYURlYUQ=="),
+  (
+    "manifest",
+    "DXSUm4MAbu6BX+mDdmuA+WT6AwGDh6sCx/z6GyfwL9gAGCKhBrdXlmF2a8mt3sFv74PAq0Xk9/6CwJD4"
+      + "uxlWURlXUQIfiNPWCqzWHoRhQlcyAoOHqwLH/PobdBeyTBg0GDODh6sCx/z6GzhClqAYNBgtg4erAsf8"
+      + "+huc5Ny/GDQYMQQ=",
+  ),
+]
+
+test "a store from before withdrawals were remembered still works" with scenarios {
+  scenarios.run(main, autostart: false, () => {
+    for (name, encoded) in older_store {
+      write_file("db/{name}", codec.from_base64(encoded) else panic("the files are in base64"))
+    }
+
+    expect output("verify") == "verified 2 movements\n"
+    expect output("forward Ash --brief") == "2027-01-04 Birch\n2027-01-06 Dale\n"
+    expect output("withdraw W1 W3") == "withdrew 2 movements\n"
+    expect output("merge") == "merged 1 segment, and dropped 2 withdrawn movements\n"
+    expect output("verify") == "verified 0 movements\n"
+  })
+}
+
 test "status lists each segment with its dates" with scenarios {
   with_store(history, () => {
     expect output("status") == """
@@ -438,6 +481,8 @@ const history_files: List<Text> = [
   "db/000004.by-receiver",
   "db/000004.by-reference",
 ]
+
+const withdrawn_file = "db/000000.withdrawn"
 
 type HistoryFile = Int where 0 <= it < 8
 
@@ -466,6 +511,36 @@ test "damage is reported, and never changes an answer" (file: HistoryFile, posit
       } else {
         outcome.exit_code == 3
       }
+    }
+  })
+}
+
+test "damage to the withdrawals stops just the commands that need them" (position: u16, flip: u8)
+    with scenarios {
+  with_store(history, () => {
+    questions = ["forward Ash", "backward Elm", "list", "status"]
+    answers = questions.map(question => output(question))
+
+    var contents = read_file_bytes(withdrawn_file) else panic("the history writes this file")
+    at = Int(position) % contents.size
+    if flip == 0 { contents.truncate(at) } else { contents[at] ^= flip }
+    write_file(withdrawn_file, contents)
+
+    for command in ["verify", "withdraw W1"] {
+      outcome = run_command("db {command}")
+      expect outcome.exit_code == 3 and outcome.stderr.contains("{withdrawn_file} is damaged")
+    }
+
+    expect questions.map(question => output(question)) == answers
+  })
+}
+
+test "missing withdrawals aren't taken for none" with scenarios {
+  with_store(history, () => {
+    remove_file(withdrawn_file)
+    expect run_command("db {each("verify", "withdraw W1")}") == CommandResult {
+      exit_code: 3,
+      stderr: "movegraph: {withdrawn_file}: no such file or folder\n",
     }
   })
 }
@@ -567,7 +642,8 @@ test "a withdrawal doesn't wait for a slow trace" with scenarios {
 // Pauses a reader as it comes to one of the files, and makes a whole change in the meantime.
 test "no reader holds up a change, and each answers as of before it or after it" with scenarios {
   question = each("forward Ash", "backward Elm", "forward Elm", "list", "status", "verify")
-  path = history_files[each(0..history_files.size)]
+  paths = history_files + [withdrawn_file]
+  path = paths[each(0..paths.size)]
   change = each(Action.add, Action.withdraw, Action.seal, Action.merge)
   with_store(history, () => {
     before = run_command("db {question}")

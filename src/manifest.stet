@@ -8,6 +8,7 @@ import ./log { Log }
 import ./movement { Movement, Span }
 import ./order { Order }
 import ./segment { Segment }
+import ./withdrawals { Withdrawals }
 
 pub const file_name = "manifest"
 
@@ -15,6 +16,7 @@ pub data Manifest {
   log: Log = Log { number: 1 },
   segments: List<Segment> = [],  // The oldest is first.
   next_number: Size = 2,
+  withdrawals: Withdrawals = Withdrawals {},
 }
 
 Manifest is Bytes { is_saved = true }
@@ -39,9 +41,9 @@ pub fn Manifest.segments_within(self, window: Span) -> List<Segment> {
   @segments.filter(stored => stored.summary.overlaps(window))
 }
 
-// Whether `name` is the store's log, or a file of one of its segments.
+// Whether `name` is the store's log, its withdrawals, or a file of one of its segments.
 pub spec fn Manifest.needs(self, name: Str) -> Bool {
-  name == @log.file_name() or any live in @segments {
+  name == @log.file_name() or name == withdrawals.file_name or any live in @segments {
     any order: Order { name == segment.file_name(live.number, order) }
   }
 }

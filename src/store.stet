@@ -1,5 +1,5 @@
-// A store is a folder with a manifest, a log and sealed segments. Commands that change it take
-// turns, and don't wait for those that read it.
+// A store is a folder with a manifest, a log, sealed segments and a file of withdrawn movements.
+// Commands that change it take turns, and don't wait for those that read it.
 import file_trees
 import io
 import ./backlog
@@ -195,8 +195,8 @@ fn Store.has_property(self, name: Str) -> Bool {
   [Order.sender, :receiver].any(order => not @view(order).find([name], all_time).is_empty())
 }
 
-// Checks the sealed files, and returns how many movements the store has. Opening the store has
-// already checked the manifest and the log.
+// Checks the sealed files and the withdrawals, and returns how many movements the store has.
+// Opening the store has already checked the manifest and the log.
 pub fn Store.verify(self) -> Int {
   claim if succeeds {
     every stored in @manifest.segments {
@@ -205,6 +205,7 @@ pub fn Store.verify(self) -> Int {
   }
 
   for segment in @manifest.segments { segment.verify(@folder) }
+  _ = @manifest.withdrawals.load(@folder)
   @logged.size + @manifest.segments.sum(segment => segment.live_count())
 }
 
@@ -261,29 +262,24 @@ pub fn Store.withdraw(edit self, references: Set<Name>) {
       }
   }
 
-  var found = Set<Name>()
+  var withdrawn = @logged.filter(movement => references.has(movement.reference))
+  entries = withdrawn.map(movement => Entry.withdrawn(movement.reference))
   for edit segment in @manifest.segments {
-    found.extend(mask_in(@folder, edit segment, references))
+    withdrawn.append(mask_in(@folder, edit segment, references))
   }
 
-  var entries = List<Entry>()
-  for movement in @logged {
-    if not references.has(movement.reference) { continue }
-    entries.push(:withdrawn(movement.reference))
-    found.add(movement.reference)
-  }
-
+  found = Set.of(withdrawn.map(movement => movement.reference))
   for reference in references {
     if not found.has(reference) { fail Refusal.unknown_reference(reference) }
   }
 
+  @manifest.withdrawals.append(@folder, withdrawn)
   @manifest.log.append(@folder, entries)
   @logged.retain(movement => not references.has(movement.reference))
 }
 
-// Masks the segment's movements that have these references, and returns the references that it
-// found.
-fn mask_in(folder: Path, edit segment: Segment, references: Set<Name>) -> List<Name> {
+// Masks the segment's movements that have these references, and returns them.
+fn mask_in(folder: Path, edit segment: Segment, references: Set<Name>) -> List<Movement> {
   claim never uses files except [files.read]
   claim only_masks(old segment, segment, references)
 
@@ -302,9 +298,8 @@ fn mask_in(folder: Path, edit segment: Segment, references: Set<Name>) -> List<N
 
   keys = references.map(reference => reference[..]).sorted()
   movements = View.open(folder, :reference, [segment], []).find(keys, all_time)
-  found = movements.map(movement => movement.reference)
-  segment.withdrawn.extend(found)
-  found
+  segment.withdrawn.extend(movements.map(movement => movement.reference))
+  movements
 }
 
 // Whether all that has happened to the segment is that some of `references` have been masked.

@@ -5,6 +5,7 @@ import system { FakeDisk }
 import tasks
 import ./model { Farm, SmallDay, Trip }
 import ./movement { Span }
+import ./withdrawals
 
 with Fs, Disk, FileInfo, FileControl = FakeDisk.new()
 
@@ -228,6 +229,40 @@ test "an add that seals and merges is all or nothing, wherever the power fails" 
   if is_made { expect open("db").manifest.segments.size == 1 }  // It did merge.
 }
 
+test "a withdrawal is remembered just if it's made, wherever the power fails" {
+  create("db")
+  for movements in [batch(0) + batch(1), batch(2)] {
+    _ = change_db((edit opened) => opened.add(movements))
+  }
+
+  if each(false, true) {
+    change_db((edit opened) => opened.withdraw(Set.of(["W0.0"])))
+  }
+
+  // One of these is sealed, and the other is logged.
+  references: Set<Name> = Set.of(["W1.0", "W2.0"])
+  changes_before_cut = each(0..=20)
+  Disk.power_loss_after = changes_before_cut
+  was_acknowledged = change_db((edit opened) => {
+    opened.withdraw(references)
+    true
+  }) catch _ {
+    false
+  }
+
+  expect was_acknowledged or changes_before_cut < 20  // So every point has been tried.
+  Disk.restart(each(0..3))
+
+  // This one writes over anything that was left unpublished.
+  change_db((edit opened) => opened.withdraw(Set.of(["W2.1"])))
+  store = open("db")
+  live = listed(store.view(:reference))
+  remaining = live.count(movement => references.has(movement.reference))
+  expect remaining == 0 or remaining == 2 and not was_acknowledged
+  expect store.manifest.withdrawals.load("db")
+    == Set.of(batch(0) + batch(1) + batch(2)).difference(Set.of(live))
+}
+
 test "a seal that fills the disk, or was killed, gives its space back" {
   create("db")
   _ = change_db((edit opened) => opened.add(batch(0)))
@@ -380,7 +415,10 @@ test "even a change that fails clears away whatever an interrupted one left" (se
     // A manifest that was half saved is left for the next save to remove.
     Manifest { log, segments, .. } = open("db").manifest
     others = io.list_names("db").filter(name => {
-      name != manifest.file_name and name != log.file_name() and not file_trees.is_unfinished(name)
+      name != manifest.file_name
+        and name != log.file_name()
+        and name != withdrawals.file_name
+        and not file_trees.is_unfinished(name)
     })
 
     expect others.size == 3 * segments.size
