@@ -8,9 +8,6 @@
   which the listed property's stock could have reached the traced farm. So a backward trace from B
   and a forward trace from A give the pair the same date. The other reading, the last day on which
   stock could have left the listed property, finds the same properties with other dates.
-- **May a withdrawn movement's reference be used again?** Here it may, so that a wrong movement can
-  be corrected. So importing an old file again brings back any of its movements that were withdrawn.
-  To refuse that, the store would have to remember every withdrawal, even after a merge.
 - **What if an older manifest is put back?** Here that's taken as restoring a backup, and not as
   damage. If its files are still there, the store answers as it did then, `verify` passes, and the
   next change, even a refused one, removes the segments that were sealed since. Those look just like
@@ -30,6 +27,8 @@
    at all.
 6. A damaged file gives an error, and never a wrong answer.
 7. What a change says about the store, even in a refusal, still holds after a power cut.
+8. Once a file has been imported, importing it again changes nothing, whatever has since been
+   withdrawn, corrected, sealed or merged.
 
 ## Other rules
 - Contacts are listed by date and then by name, and a chain is in the order of travel. The traced
@@ -42,6 +41,10 @@
   are accepted.
 - Adding an exact repeat of a movement does nothing, so it's safe to run an interrupted `add` or
   `import` again. A different movement with a reference that's in use is refused.
+- An import counts rows, so a withdrawn row that's in a file twice counts as two withdrawn
+  movements.
+- If the file of withdrawn movements is damaged or missing, `import`, `withdraw` and `verify` fail.
+  The other commands don't read it.
 - A withdrawal that names an unknown or already withdrawn reference withdraws nothing.
 - Each change begins by removing the logs and sealed files that an interrupted one left. If a file
   can't be removed, it says so and goes on.

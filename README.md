@@ -39,7 +39,7 @@ too, and `--until 2027-01-05` wouldn't.
 |-|-|
 | `init` | Creates an empty store in the folder STORE |
 | `add REFERENCE SENDER RECEIVER DEPARTED [ARRIVED]` | Logs a movement under a reference of your own, such as its waybill's number |
-| `import FILE` | Logs all the movements in a CSV file, or none. `-` is standard input. The columns are reference, sender, receiver, departed and arrived, which is left empty for the same day |
+| `import FILE` | Logs all the movements in a CSV file that haven't been withdrawn, or none. `-` is standard input. The columns are reference, sender, receiver, departed and arrived, which is left empty for the same day |
 | `withdraw REFERENCE...` | Takes movements back |
 | `seal` | Moves the log into a new segment of sealed files |
 | `merge` | Merges the segments into one, and drops withdrawn movements from its files |
@@ -50,6 +50,18 @@ too, and `--until 2027-01-05` wouldn't.
 It exits with 1 if it refuses the request, 2 for a wrong command line, and 3 if a file is damaged or
 can't be read or written. Several commands can use a store at once. Changes take turns. A command
 that only reads answers as of one moment, and only makes them wait if it has had to start again.
+
+## Withdrawals and corrections
+To correct a movement, withdraw it, and then add or import the right one under the same reference.
+
+Withdrawals last through any seals and merges, so it's safe to import a file twice. `import` skips
+and counts each row that matches a withdrawn movement in all five fields, even if a correction now
+has its reference. To put a withdrawn movement back, `add` it while its reference is free. A row that
+matches a live movement is always just a repeat.
+
+**Withdrawals made by versions without the file 000000.withdrawn aren't remembered.** Their stores
+still open, but importing an old file brings those movements back. Withdraw them once more, and that
+lasts. Those versions can't open a store that this one has changed.
 
 ## How it's stored
 New movements go in a log. A segment has the same movements in three sealed files: by sender, by

@@ -53,7 +53,8 @@ type Command =
   | init  // create an empty store
   // log a movement, which arrived on the day that it left unless ARRIVED is given
   | add(reference: Name, sender: Name, receiver: Name, departed: time.Date, arrived: time.Date?)
-  | import_csv(file: cli.FileOrDash)  // log every movement in a CSV file, or none if one is wrong
+  // log every movement in a CSV file that hasn't been withdrawn, or none if one is wrong
+  | import_csv(file: cli.FileOrDash)
   | withdraw(references: References)  // take back movements that never happened
   | seal  // move the logged movements into sealed files
   | merge  // merge the sealed files, and drop withdrawn movements
@@ -91,16 +92,16 @@ fn read_csv(file: Path?) -> List<Movement> {
 
 fn print_line(line: Str) { io.with_stdout(print => print("{line}\n")) }
 
-fn add(folder: Path, take movements: List<Movement>) {
-  given = movements.size
-  added = store.change(folder, (edit opened) => opened.add(movements))
-  repeats = if added < given {
-    ", and skipped {(given - added).with_noun("repeat", "repeats")}"
-  } else {
-    ""
-  }
+fn add(folder: Path, movement: Movement) {
+  added = store.change(folder, (edit opened) => opened.add([movement]))
+  print_line(report.additions(added, repeats: 1 - added, withdrawn: 0))
+}
 
-  print_line("added {movement_count(added)}{repeats}")
+fn import_rows(folder: Path, take rows: List<Movement>) {
+  given = rows.size
+  store.Imported { added, withdrawn } =
+    store.change(folder, (edit opened) => opened.import_rows(rows))
+  print_line(report.additions(added, repeats: given - added - withdrawn, withdrawn: withdrawn))
 }
 
 fn withdraw(folder: Path, references: Set<Name>) {
@@ -116,8 +117,7 @@ fn seal(folder: Path) {
 fn merge(folder: Path) {
   merged = store.change(folder, (edit opened) => opened.merge())
   segments = merged.segments.with_noun("segment", "segments")
-  dropped = merged.dropped.with_noun("withdrawn movement", "withdrawn movements")
-  print_line("merged {segments}, and dropped {dropped}")
+  print_line("merged {segments}, and dropped {report.withdrawn_count(merged.dropped)}")
 }
 
 fn trace_farm(folder: Path, direction: Direction, farm: Name, options: Tracing) {
@@ -138,9 +138,9 @@ fn run(folder: Path, command: Command) {
   match command {
     :init => store.create(folder)
     :add(reference, sender, receiver, departed, arrived) => {
-      add(folder, [Movement(reference, sender, receiver, departed, arrived else departed)])
+      add(folder, Movement(reference, sender, receiver, departed, arrived else departed))
     }
-    :import_csv(file) => add(folder, read_csv(file.path()))
+    :import_csv(file) => import_rows(folder, read_csv(file.path()))
     :withdraw(references) => withdraw(folder, Set.of(references))
     :seal => seal(folder)
     :merge => merge(folder)

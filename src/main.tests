@@ -456,6 +456,8 @@ test "a store from before withdrawals were remembered still works" with scenario
     expect output("withdraw W1 W3") == "withdrew 2 movements\n"
     expect output("merge") == "merged 1 segment, and dropped 2 withdrawn movements\n"
     expect output("verify") == "verified 0 movements\n"
+    expect imported("{header}W1,Ash,Birch,2027-01-04,\nW3,Birch,Dale,2027-01-06,\n")
+      == "added 0 movements, and skipped 2 withdrawn movements\n"
   })
 }
 
@@ -483,6 +485,7 @@ const history_files: List<Text> = [
 ]
 
 const withdrawn_file = "db/000000.withdrawn"
+const withdrawn_row = "{header}W3,Ash,Elm,2027-01-04,\n"
 
 type HistoryFile = Int where 0 <= it < 8
 
@@ -526,8 +529,8 @@ test "damage to the withdrawals stops just the commands that need them" (positio
     if flip == 0 { contents.truncate(at) } else { contents[at] ^= flip }
     write_file(withdrawn_file, contents)
 
-    for command in ["verify", "withdraw W1"] {
-      outcome = run_command("db {command}")
+    for command in ["verify", "withdraw W1", "import -"] {
+      outcome = run_command("db {command}", input: withdrawn_row)
       expect outcome.exit_code == 3 and outcome.stderr.contains("{withdrawn_file} is damaged")
     }
 
@@ -538,10 +541,11 @@ test "damage to the withdrawals stops just the commands that need them" (positio
 test "missing withdrawals aren't taken for none" with scenarios {
   with_store(history, () => {
     remove_file(withdrawn_file)
-    expect run_command("db {each("verify", "withdraw W1")}") == CommandResult {
-      exit_code: 3,
-      stderr: "movegraph: {withdrawn_file}: no such file or folder\n",
-    }
+    expect run_command("db {each("verify", "withdraw W1", "import -")}", input: withdrawn_row)
+      == CommandResult {
+        exit_code: 3,
+        stderr: "movegraph: {withdrawn_file}: no such file or folder\n",
+      }
   })
 }
 
@@ -620,6 +624,15 @@ table Action | command: Str {
 test "two commands at once act as if one ran after the other" (first: Action, second: Action)
     with scenarios {
   with_store(history, () => check_concurrent(first.command, second.command, reads))
+}
+
+test "an import and a withdrawal of its rows act as if one ran after the other" with scenarios {
+  importing = "db import in.csv"
+  (first, second) = each((importing, "db withdraw W1 W2"), ("db withdraw W1 W2", importing))
+  with_store(history, () => {
+    write_file("in.csv", "{withdrawn_row}W1,Ash,Birch,2027-01-04,\nW2,Birch,Cedar,2027-01-05,\n")
+    check_concurrent(first, second, reads)
+  })
 }
 
 // Has every call on the file at `path` wait, until this is called with none.

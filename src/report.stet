@@ -30,4 +30,16 @@ pub fn status(store: Store) -> Text {
   lines + "log: {movement_count(store.logged.size)}"
 }
 
+pub fn additions(added: Int, repeats: Int, withdrawn: Int) -> Text {
+  var skipped = List<Text>()
+  if repeats > 0 { skipped.push(repeats.with_noun("repeat", "repeats")) }
+  if withdrawn > 0 { skipped.push(withdrawn_count(withdrawn)) }
+  line = "added {movement_count(added)}"
+  if skipped.is_empty() { line } else { "{line}, and skipped {skipped.join(" and ")}" }
+}
+
 pub fn movement_count(count: Int) -> Text { count.with_noun("movement", "movements") }
+
+pub fn withdrawn_count(count: Int) -> Text {
+  count.with_noun("withdrawn movement", "withdrawn movements")
+}

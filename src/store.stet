@@ -223,6 +223,27 @@ pub fn Store.add(edit self, take movements: List<Movement>) -> Size {
   count
 }
 
+// Of an import's rows, how many were new, and how many were skipped as withdrawn.
+pub data Imported { added: Size, withdrawn: Int }
+
+// Adds the rows, apart from those that have been withdrawn.
+pub fn Store.import_rows(edit self, take rows: List<Movement>) -> Imported {
+  given = rows.size
+  withdrawn = @still_withdrawn(rows)
+  rows.retain(row => not withdrawn.has(row))
+  Imported { withdrawn: given - rows.size, added: @add(rows) }
+}
+
+// Returns the rows that have been withdrawn, and haven't been put back since.
+fn Store.still_withdrawn(self, rows: [Movement]) -> Set<Movement> {
+  remembered = @manifest.withdrawals.load(@folder)
+  matching = rows.filter(row => remembered.has(row))
+  if matching.is_empty() { return Set() }
+
+  references = matching.map(row => row.reference[..]).sorted()
+  Set.of(matching).difference(Set.of(@view(:reference).find(references, all_time)))
+}
+
 // Leaves one of each movement that the store doesn't have. Fails if a reference would name two.
 fn Store.drop_repeats(self, edit movements: List<Movement>) {
   Order.reference.sort(edit movements)
