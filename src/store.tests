@@ -197,6 +197,15 @@ test "the log and the number of segments stay within their limits" {
   }
 }
 
+test "importing a file again doesn't seal a log that withdrawals have filled" {
+  create("db")
+  _ = change_db((edit opened) => opened.import_rows(batch(0)))
+  change_db((edit opened) => opened.withdraw(Set.of(["W0.0", "W0.1"])))
+  expect change_db((edit opened) => opened.import_rows(batch(0)))
+    == Imported { added: 0, withdrawn: 2 }
+  expect open("db").manifest.segments.is_empty()
+}
+
 test "a trace doesn't open a segment whose dates are outside its window" {
   create("db")
   for day in [1, 5] {
