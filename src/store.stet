@@ -211,6 +211,8 @@ pub fn Store.verify(self) -> Int {
 
 // Returns how many of the movements are new. An exact repeat is ignored, so it's safe to try again.
 pub fn Store.add(edit self, take movements: List<Movement>) -> Size {
+  claim if succeeds and result == 0 { identical(self, old self) }
+
   @drop_repeats(edit movements)
   count = movements.size
   fits_in_log = @manifest.log.entry_count + count <= @tuning.max_log_entries

@@ -132,6 +132,23 @@ test "a busy store with many corrections agrees with a plain list" (seed: u32) {
   }
 }
 
+test "importing any earlier file again leaves every byte as it was" (seed: u32) {
+  var rng = random.new(seed), expected = List<Movement>(), files = List<List<Movement>>()
+  create("db")
+  for _ in 0..12 {
+    step = busy_step(edit rng, expected)
+    take_step(step, edit expected)
+    if step is :add(batch) { files.push(movements_of(batch)) }
+
+    before = copy Fs.files
+    for rows in files {
+      expect change_db((edit opened) => opened.import_rows(rows)).added == 0
+    }
+
+    expect Fs.files == before
+  }
+}
+
 // Generated steps seldom withdraw a movement that's there, so this chooses from the ones that are.
 fn busy_step(edit rng: random.Rng, stored: [Movement]) -> Step {
   (live, free) = (tickets_in(stored, true), tickets_in(stored, false))
