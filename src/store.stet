@@ -215,6 +215,8 @@ pub fn Store.add(edit self, take movements: List<Movement>) -> Size {
 
   @drop_repeats(edit movements)
   count = movements.size
+  if count == 0 { return 0 }  // This mustn't seal a log that withdrawals took past its limit.
+
   fits_in_log = @manifest.log.entry_count + count <= @tuning.max_log_entries
   if fits_in_log {
     @manifest.log.append(@folder, movements.map(movement => Entry.logged(movement)))
