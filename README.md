@@ -98,15 +98,25 @@ read. It's proved that a file which `verify` accepts is in order, has a true ind
 its segment's dates. That the writer makes such files is tested, apart from the checks below. The
 proofs start from the manifest, the log's movements and each file's index as they were loaded.
 
+**Proved of withdrawals and imports:**
+- A withdrawal hands every movement that it names, logged or sealed, to the file of withdrawals. An
+  add, a seal or a merge leaves the manifest's record of that file as it was.
+- An import skips a row as withdrawn just if it was loaded from that file and isn't live. What's said
+  of sealed movements here rests on the sealed files as above.
+- An add or an import that adds nothing leaves the manifest and the log's movements as they were.
+
+That the file reads back as it was written is only tested. So is the rule as a whole, that importing
+a file again changes nothing.
+
 **Proved of the files:**
 - Neither a seal, a merge nor `verify` succeeds without comparing all three files of each segment
-  that it writes or checks, and `verify` checks every segment.
+  that it writes or checks, and `verify` checks every segment and the withdrawals.
 - A change only succeeds once a manifest has been saved durably, and none is saved until a sync has
-  followed every write to the log or a sealed file. That it's the same file that's synced is only
-  tested.
+  followed every write to the log, the withdrawals or a sealed file. That it's the same file that's
+  synced is only tested.
 - Files are only cleared away once the current manifest has been saved or synced, and never one that
   it names. That unused files do get removed is only tested.
-- Adding to the log leaves its earlier entries alone.
+- Adding to the log or the withdrawals leaves the earlier entries alone.
 - A store's bytes are only read by two functions, and both fail unless a checksum matches.
 
 **Checked on every seal and merge,** before anything is published:

@@ -13,6 +13,7 @@ import ./search
 import ./segment { Segment }
 import ./summary { Summary }
 import ./view { Images, View }
+import ./withdrawals { Withdrawals }
 
 pub type Refusal =
   | no_store
@@ -204,6 +205,8 @@ pub fn Store.verify(self) -> Int {
     }
   }
 
+  claim if succeeds { Withdrawals.load(@manifest.withdrawals, _) returned _ }
+
   for segment in @manifest.segments { segment.verify(@folder) }
   _ = @manifest.withdrawals.load(@folder)
   @logged.size + @manifest.segments.sum(segment => segment.live_count())
@@ -212,6 +215,7 @@ pub fn Store.verify(self) -> Int {
 // Returns how many of the movements are new. An exact repeat is ignored, so it's safe to try again.
 pub fn Store.add(edit self, take movements: List<Movement>) -> Size {
   claim if succeeds and result == 0 { identical(self, old self) }
+  claim @manifest.withdrawals == old @manifest.withdrawals
 
   @drop_repeats(edit movements)
   count = movements.size
@@ -232,6 +236,17 @@ pub data Imported { added: Size, withdrawn: Int }
 
 // Adds the rows, apart from those that have been withdrawn.
 pub fn Store.import_rows(edit self, take rows: List<Movement>) -> Imported {
+  claim if succeeds and result.added == 0 { identical(self, old self) }
+
+  // Every row is passed on, unless it's still withdrawn.
+  claim before Store.add(_, kept) {
+    last Store.still_withdrawn(_, asked) returned skipped
+      and asked == old rows
+      and every row: Movement {
+        kept.has(row) == ((old rows).has(row) and not skipped.has(row))
+      }
+  }
+
   given = rows.size
   withdrawn = @still_withdrawn(rows)
   rows.retain(row => not withdrawn.has(row))
@@ -240,6 +255,28 @@ pub fn Store.import_rows(edit self, take rows: List<Movement>) -> Imported {
 
 // Returns the rows that have been withdrawn, and haven't been put back since.
 fn Store.still_withdrawn(self, rows: [Movement]) -> Set<Movement> {
+  claim never uses files except [files.read]
+
+  // It returns no row that was never withdrawn.
+  claim if succeeds {
+    any Withdrawals.load(record, _) returned remembered {
+      record == @manifest.withdrawals and every row in result { remembered.has(row) }
+    }
+  }
+
+  // It returns each row that was, just if the store doesn't have that row now.
+  claim if succeeds {
+    last Withdrawals.load returned remembered and every row in rows {
+      if remembered.has(row) {
+        any View.open returned current {
+          current.is_of(@folder, @manifest.segments, @logged) and every images: Images {
+            if current.reads_from(images) { result.has(row) == not current.is_live(images, row) }
+          }
+        }
+      }
+    }
+  }
+
   remembered = @manifest.withdrawals.load(@folder)
   matching = rows.filter(row => remembered.has(row))
   if matching.is_empty() { return Set() }
@@ -287,9 +324,29 @@ pub fn Store.withdraw(edit self, references: Set<Name>) {
       }
   }
 
+  // Whatever it takes from the log or masks is remembered, and nothing with another reference.
+  claim if succeeds {
+    any Withdrawals.append(_, _, remembered) returned _ {
+      (every movement in old @logged { @logged.has(movement) or remembered.has(movement) })
+        and (every mask_in returned masked {
+          every movement in masked { remembered.has(movement) }
+        })
+        and every movement in remembered { references.has(movement.reference) }
+    }
+  }
+
   var withdrawn = @logged.filter(movement => references.has(movement.reference))
   entries = withdrawn.map(movement => Entry.withdrawn(movement.reference))
   for edit segment in @manifest.segments {
+    invariant every mask_in returned masked {
+      every movement in masked { withdrawn.has(movement) }
+    }
+
+    invariant every movement in withdrawn { references.has(movement.reference) }
+    invariant every movement in @logged {
+      if references.has(movement.reference) { withdrawn.has(movement) }
+    }
+
     withdrawn.append(mask_in(@folder, edit segment, references))
   }
 
@@ -308,14 +365,18 @@ fn mask_in(folder: Path, edit segment: Segment, references: Set<Name>) -> List<M
   claim never uses files except [files.read]
   claim only_masks(old segment, segment, references)
 
-  // None of them is left unmasked.
+  claim if succeeds {
+    every movement in result { references.has(movement.reference) }
+  }
+
+  // None of them is left unmasked, or left out of the result.
   claim if succeeds {
     any View.open returned before {
       before.is_of(folder, [old segment], []) and every images: Images, movement: Movement {
         if before.reads_from(images)
             and before.is_live(images, movement)
             and references.has(movement.reference) {
-          segment.withdrawn.has(movement.reference)
+          segment.withdrawn.has(movement.reference) and result.has(movement)
         }
       }
     }
@@ -338,6 +399,7 @@ spec fn only_masks(before: Segment, after: Segment, references: Set<Name>) -> Bo
 
 // Moves the logged movements into a new segment, and returns how many there were.
 pub fn Store.seal(edit self) -> Size {
+  claim @manifest.withdrawals == old @manifest.withdrawals
   claim if succeeds {
     after io.File.write_at returned _ { io.File.sync returned _ }
   }
@@ -389,6 +451,7 @@ pub data Merged { segments: Size, dropped: Int }
 
 // Merges all the segments into one, and drops their withdrawn movements.
 pub fn Store.merge(edit self) -> Merged {
+  claim @manifest.withdrawals == old @manifest.withdrawals
   claim if succeeds {
     only_adds_written(old @manifest.segments, @manifest.segments)
   }

@@ -5,7 +5,6 @@ import system { FakeDisk }
 import tasks
 import ./model { Farm, SmallDay, Trip }
 import ./movement { Span }
-import ./withdrawals
 
 with Fs, Disk, FileInfo, FileControl = FakeDisk.new()
 
