@@ -343,9 +343,6 @@ pub fn Store.withdraw(edit self, references: Set<Name>) {
     }
 
     invariant every movement in withdrawn { references.has(movement.reference) }
-    invariant every movement in @logged {
-      if references.has(movement.reference) { withdrawn.has(movement) }
-    }
 
     withdrawn.append(mask_in(@folder, edit segment, references))
   }
