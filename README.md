@@ -72,7 +72,8 @@ kept for good in 000000.withdrawn, whose size and checksum are in the manifest t
 
 With five million movements among 200,000 properties (650 MB), a trace of the last two months took
 0.4 s, and one of all five years took up to 10 s and 930 MB. A merge took 4 s and 26 MB. An import is
-held in memory, so all five million in one file took 15 s and 1.7 GB.
+held in memory, so all five million in one file took 15 s and 1.7 GB, and importing them again
+took 2.5 GB. It also loads all the withdrawals, which took 0.4 s and 190 MB for a million of them.
 
 ## What's proved, and what isn't
 The proofs are about commands that finish. That they do finish, and accept what's valid, is tested.

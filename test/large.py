@@ -55,7 +55,7 @@ def checked_trace(live, direction, farm, since):
 def check_district():
     """240,000 movements, a quarter of whose ends are at 20 saleyards, in 20 sealed batches."""
     rng = random.Random(1)
-    live, days = set(), {}
+    live, days, sent = set(), {}, []
     run("db", "init")
     for batch in range(20):
         rows = []
@@ -68,6 +68,7 @@ def check_district():
         run("db", "import", "-", rows=rows)
         run("db", "withdraw", *(row[0] for row in rows[:200]))
         live.update(rows[200:])
+        sent += rows
     assert run("db", "status").count("segment") == 4
 
     for row in live:
@@ -81,6 +82,8 @@ def check_district():
 
     traces = [run("db", direction, "P7") for direction in ("forward", "backward")]
     run("db", "merge")
+    assert run("db", "import", "-", rows=sent) == (
+        "added 0 movements, and skipped 236,000 repeats and 4,000 withdrawn movements\n")
     assert traces == [run("db", direction, "P7") for direction in ("forward", "backward")]
     assert run("db", "verify") == f"verified {len(live):,} movements\n"
     for order in ("sender", "receiver"):
