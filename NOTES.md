@@ -1,21 +1,7 @@
 # Notes
 
 ## Open questions
-- **Does "after a given day" include that day?** Here it does, and the option is named `--since` to
-  say so. Dates have no time of day, and a contact that's missed costs more than one too many. For
-  the same reason, stock can leave a property on the day that it arrived.
-- **What's the "earliest possible contact" in a backward trace?** Here it's the earliest day on
-  which the listed property's stock could have reached the traced farm. So a backward trace from B
-  and a forward trace from A give the pair the same date. The other reading, the last day on which
-  stock could have left the listed property, finds the same properties with other dates.
-- **What if an older manifest is put back?** Here that's taken as restoring a backup, and not as
-  damage. If its files are still there, the store answers as it did then, `verify` passes, and the
-  next change, even a refused one, removes the segments that were sealed since. Those look just like
-  an interrupted seal's. They could be set aside instead, but then a crash would leave files for
-  someone to clear by hand.
-- **Are two names that look alike one property?** Here they aren't, so a chain breaks between `Ash`
-  and `ash`, between the two ways that Unicode can spell `Tŷ`, or at an invisible character. Folding
-  them together could join properties that really differ.
+None.
 
 ## Rules that must always hold
 1. A chain never uses a movement that left before the previous one arrived.
@@ -31,12 +17,15 @@
    withdrawn, corrected, sealed or merged.
 
 ## Other rules
+- Stock may leave a property on the day that it arrived.
+- A backward trace gives the earliest day on which the listed property's stock could have arrived at
+  the traced farm. So a backward trace from B and a forward trace from A give the pair the same
+  date.
 - Contacts are listed by date and then by name, and a chain is in the order of travel. The traced
   farm isn't its own contact. Of several equally early chains, one is shown.
 - Tracing a farm that no movement names is refused, so that a typing mistake can't look like a
   farm with no contacts.
-- Names and references are compared exactly, including case. They can't be empty, have a control
-  character, or begin or end with a space.
+- Names and references can't be empty, have a control character, or begin or end with a space.
 - A movement can't arrive before it leaves, or go from a property to itself. Dates in the future
   are accepted.
 - Adding an exact repeat of a movement does nothing, so it's safe to run an interrupted `add` or
@@ -54,8 +43,8 @@
   that would leave more than 16 segments merges some of the newest. `merge` leaves the log alone.
 - If a seal or a merge removes a file that a reading command has yet to open, that command starts
   again, and changes do wait for its second try.
-- `verify` also counts it as damage if a sealed file is out of order, if its index misstates a block,
-  or if a mask names a movement that its segment doesn't have.
+- `verify` also counts it as damage if a sealed file is out of order, if its index misstates a
+  block, or if a mask names a movement that its segment doesn't have.
 - A log counts as damaged if it reuses a reference that's live in it, or withdraws one that isn't.
 - A seal or a merge whose own checks fail stops with a panic (exit code 101), and changes nothing.
 - `init` needs a folder that's new or empty, and leaves an existing store as it is.

@@ -35,6 +35,10 @@ In both directions, a movement counts if it **arrived** within the trace's dates
 ends, however long before them it left. So `forward Ash --since 2027-01-05` would have listed Birch
 too, and `--until 2027-01-05` wouldn't.
 
+**Names and references are compared exactly.** A difference of case (`Ash` and `ash`), of Unicode
+spelling (the two ways to encode `Tŷ`) or of an invisible character makes two properties, and breaks
+a chain with no warning. So use registered property codes as the names.
+
 | `movegraph STORE …` | What it does |
 |-|-|
 | `init` | Creates an empty store in the folder STORE |
@@ -56,12 +60,33 @@ To correct a movement, withdraw it, and then add or import the right one under t
 
 Withdrawals last through any seals and merges, so it's safe to import a file twice. `import` skips
 and counts each row that matches a withdrawn movement in all five fields, even if a correction now
-has its reference. To put a withdrawn movement back, `add` it while its reference is free. A row that
-matches a live movement is always just a repeat.
+has its reference. To put a withdrawn movement back, `add` it while its reference is free. A row
+that matches a live movement is always just a repeat.
 
 **Withdrawals made by versions without the file 000000.withdrawn aren't remembered.** Their stores
 still open, but importing an old file brings those movements back. Withdraw them once more, and that
 lasts. Those versions can't open a store that this one has changed.
+
+## Backing up and restoring
+To back up a store, copy its whole folder while nothing is changing it, and check the copy. On
+Linux, `flock -s` makes changes wait until the copy is made.
+
+```sh
+flock -s db cp -a db backup
+movegraph backup verify
+```
+
+To restore it, stop every command that uses the store, and put the copy in its place.
+
+```sh
+mv db db.replaced
+cp -a backup db
+movegraph db verify
+```
+
+**Every change since the backup is then lost, including withdrawals,** so make those again. Putting
+an older manifest and its files back in the store's own folder is a restore too. `verify` passes,
+and the next change, even a refused one, removes the segments that were sealed since.
 
 ## How it's stored
 New movements go in a log. A segment has the same movements in three sealed files: by sender, by
@@ -71,8 +96,8 @@ only the blocks of the properties that it reaches, within its dates. Each withdr
 kept for good in 000000.withdrawn, whose size and checksum are in the manifest too.
 
 With five million movements among 200,000 properties (650 MB), a trace of the last two months took
-0.4 s, and one of all five years took up to 10 s and 930 MB. A merge took 4 s and 26 MB. An import is
-held in memory, so all five million in one file took 15 s and 1.7 GB, and importing them again
+0.4 s, and one of all five years took up to 10 s and 930 MB. A merge took 4 s and 26 MB. An import
+is held in memory, so all five million in one file took 15 s and 1.7 GB, and importing them again
 took 2.5 GB. It also loads all the withdrawals, which took 0.4 s and 190 MB for a million of them.
 
 ## What's proved, and what isn't
@@ -102,8 +127,8 @@ proofs start from the manifest, the log's movements and each file's index as the
 **Proved of withdrawals and imports:**
 - A withdrawal hands every movement that it names, logged or sealed, to the file of withdrawals. An
   add, a seal or a merge leaves the manifest's record of that file as it was.
-- An import skips a row as withdrawn just if it was loaded from that file and isn't live. What's said
-  of sealed movements here rests on the sealed files as above.
+- An import skips a row as withdrawn just if it was loaded from that file and isn't live. What's
+  said of sealed movements here rests on the sealed files as above.
 - An add or an import that adds nothing leaves the manifest and the log's movements as they were.
 
 That the file reads back as it was written is only tested. So is the rule as a whole, that importing
@@ -134,4 +159,4 @@ movement; that `list` is sorted and has no repeats; which of several equally ear
 and that a farm isn't its own contact; that a change is made whole or not at all through kills,
 power cuts and failing disks; commands running at once, and that readers don't hold up a change;
 that a refusal still holds after a power cut; that damage gives an error and never a wrong answer;
-and reading the input and printing the answers.
+restoring a backup; and reading the input and printing the answers.

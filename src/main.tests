@@ -561,6 +561,25 @@ test "a missing file isn't taken for an empty one" with scenarios {
   })
 }
 
+test "putting back an older manifest with its files restores a backup" with scenarios {
+  with_store(history, () => {
+    before = output("list")
+    backup = (history_files + [withdrawn_file]).map(path => {
+      (path, read_file_bytes(path) else panic("the history writes this file"))
+    })
+
+    later = "{header}W8,Cedar,Dale,2027-01-08,\n"
+    _ = imported(later)
+    for command in ["seal", "withdraw W1 W8", "merge"] { _ = output(command) }
+    for (path, contents) in backup { write_file(path, contents) }
+
+    expect output("verify") == "verified 3 movements\n"
+    expect output("list") == before
+    expect imported(withdrawn_row) == "added 0 movements, and skipped 1 withdrawn movement\n"
+    expect imported(later) == "added 1 movement\n"
+  })
+}
+
 test "a store that has lost its manifest isn't started afresh" with scenarios {
   with_store(history, () => {
     remove_file("db/manifest")
