@@ -15,6 +15,13 @@ None.
 7. What a change says about the store, even in a refusal, still holds after a power cut.
 8. Once a file has been imported, importing it again changes nothing, whatever has since been
    withdrawn, corrected, sealed or merged.
+9. An outbreak lists exactly the properties that allowed chains reach, each with its earliest date,
+   its fewest steps and an allowed chain. A chain is allowed if it keeps rule 1, arrives within the
+   dates throughout, leaves its case (or going backward, arrives there) within that case's dates,
+   stays at no market on the way for longer than that market's days, has no more movements than
+   `--steps`, and doesn't have its own case at the other end.
+10. An outbreak of one undated case, with no markets or step limit, gives the same properties and
+    dates as `forward` or `backward`.
 
 ## Other rules
 - Stock may leave a property on the day that it arrived.
@@ -25,6 +32,15 @@ None.
   farm isn't its own contact. Of several equally early chains, one is shown.
 - Tracing a farm that no movement names is refused, so that a typing mistake can't look like a
   farm with no contacts.
+- Of an outbreak's equally early chains, one with the fewest movements is shown, and of those, one
+  whose case is first by name. Any tie that's left doesn't depend on the order of the files' rows.
+- A chain that passes through a case, even its own, isn't held to that case's dates there. It is
+  held to the days of a case that's a market.
+- A case whose dates are outside `--since` and `--until` is accepted, and starts no chain.
+- A market's days are written in digits alone, and can't be left empty. A file of markets may have
+  no rows. A market that no movement names still has to have a valid row, and only one.
+- Only CASES can be `-`. A file of cases or markets that can't be read exits with 3, as an import's
+  does. Of several cases that no movement names, the refusal gives the first by name.
 - Names and references can't be empty, have a control character, or begin or end with a space.
 - A movement can't arrive before it leaves, or go from a property to itself. Dates in the future
   are accepted.
