@@ -4,6 +4,7 @@ import io
 import system
 import time
 import ./checked
+import ./csv_input
 import ./log
 import ./manifest
 import ./movement { Day, Flaw, Movement, Name, Span, all_time }
@@ -86,9 +87,9 @@ data Listing {
 Listing is cli.Cli { order as "--by" }
 
 // Reads standard input if there's no file.
-fn read_csv(file: Path?) -> List<Movement> {
-  movement_csv.parse(io.reader_or_stdin(file).read_all())
-}
+fn read_csv(file: Path?) -> List<u8> { io.reader_or_stdin(file).read_all() }
+
+fn read_movements(file: Path?) -> List<Movement> { movement_csv.parse(read_csv(file)) }
 
 fn print_line(line: Str) { io.with_stdout(print => print("{line}\n")) }
 
@@ -140,7 +141,7 @@ fn run(folder: Path, command: Command) {
     :add(reference, sender, receiver, departed, arrived) => {
       add(folder, Movement(reference, sender, receiver, departed, arrived else departed))
     }
-    :import_csv(file) => import_rows(folder, read_csv(file.path()))
+    :import_csv(file) => import_rows(folder, read_movements(file.path()))
     :withdraw(references) => withdraw(folder, Set.of(references))
     :seal => seal(folder)
     :merge => merge(folder)
@@ -171,7 +172,7 @@ fn main() -> u8 {
   run(options.store.path(), options.command) catch failure {
     return match failure {
       Flaw(flaw) => complain(refused, flaw.message)
-      movement_csv.BadInput(bad) => complain(refused, bad.problem)
+      csv_input.BadInput(bad) => complain(refused, bad.problem)
       store.Refusal(refusal) => complain(refused, refusal.message())
       checked.Damaged(damage) =>
         complain(file_trouble, "{damage.file} is damaged: {damage.problem}")

@@ -1,6 +1,7 @@
 // Movements as CSV.
 import csv
 import time
+import ./csv_input { BadInput }
 import ./movement { Movement, Name, date_of }
 
 pub const header = "reference,sender,receiver,departed,arrived\n"
@@ -13,10 +14,7 @@ pub fn row(movement: Movement) -> Text {
   line
 }
 
-pub data BadInput { problem: Text }
-
-// An empty `arrived` means the day of departure. The column itself can't be left out, or a mistyped
-// heading would make every journey look instant.
+// An empty `arrived` means the day of departure.
 data Record {
   reference: Name,
   sender: Name,
@@ -27,34 +25,16 @@ data Record {
 
 Record is csv.Csv
 
-// Columns are found by their headings, and any others are ignored.
 pub fn parse(input: [u8]) -> List<Movement> {
-  text = input.utf8() else fail BadInput { problem: "the input isn't UTF-8" }
-  read_rows(text) catch failure {
-    fail match failure {
-      BadInput(bad) => bad
-      csv.ParseError(error) => BadInput { problem: "{error}" }
-      csv.RecordError(error) => BadInput { problem: "{error}" }
-    }
-  }
-}
-
-fn read_rows(text: Str) -> List<Movement> {
-  var rows = csv.named_reader(text, ','), movements = List<Movement>()
-  for column in csv.column_names<Record>() {
-    if not rows.names.has(column) {
-      fail BadInput { problem: "there's no column named {column}" }
-    }
-  }
-
-  while rows.next() {
-    Record { reference, sender, receiver, departed, arrived } = rows.decode<Record>()
+  var movements = List<Movement>()
+  csv_input.each_row<Record>(input, (take record, line) => {
+    Record { reference, sender, receiver, departed, arrived } = take record
     movement = Movement(reference, sender, receiver, departed, arrived else departed) catch flaw {
-      fail BadInput { problem: "{flaw.message}, on line {rows.line}" }
+      fail BadInput { problem: "{flaw.message}, on line {line}" }
     }
 
     movements.push(movement)
-  }
+  })
 
   movements
 }
