@@ -7,7 +7,7 @@ import ./checked
 import ./csv_input
 import ./log
 import ./manifest
-import ./movement { Day, Flaw, Movement, Name, Span, all_time }
+import ./movement { Flaw, Movement, Name, Span, first_day, last_day }
 import ./movement_csv
 import ./order { Order }
 import ./query { Direction, Query }
@@ -76,9 +76,6 @@ data Tracing {
 } where first_day(since) <= last_day(until), "--since is after --until"
 
 Tracing is cli.Cli { since as "--since DATE", until as "--until DATE" }
-
-fn first_day(since: time.Date?) -> Day { since?.day_number() else all_time.first }
-fn last_day(until: time.Date?) -> Day { until?.day_number() else all_time.last }
 
 data Listing {
   order: Order = :reference,  // what to sort by

@@ -59,6 +59,10 @@ pub data Span { first: Day, last: Day } where first <= last
 // Every day that a date can name, from 0000-01-01 to 9999-12-31.
 pub const all_time = Span { first: -719_528, last: 2_932_896 }
 
+// The ends of a span, where a date that's left out sets no limit.
+pub fn first_day(since: time.Date?) -> Day { since?.day_number() else all_time.first }
+pub fn last_day(until: time.Date?) -> Day { until?.day_number() else all_time.last }
+
 pub fn Span.covers(self, other: Span) -> Bool { @first <= other.first and other.last <= @last }
 
 pub fn Span.overlaps(self, other: Span) -> Bool { @first <= other.last and other.first <= @last }
