@@ -83,3 +83,14 @@ pub fn Exposures.list(self) -> List<(Day, Name)> {
   listed.sort()
   listed
 }
+
+// Returns the cases that have no chain at all, in order of name.
+pub fn Exposures.idle_cases(self) -> List<Name> {
+  var is_idle = List.filled(@outbreak.cases.size, true), idle = List<Name>()
+  for chain in @chains { is_idle[chain.score.case] = false }
+  for at, case in @outbreak.cases {
+    if is_idle[at] { idle.push(case.property) }
+  }
+
+  idle
+}

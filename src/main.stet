@@ -10,6 +10,8 @@ import ./manifest
 import ./movement { Flaw, Movement, Name, Span, first_day, last_day }
 import ./movement_csv
 import ./order { Order }
+import ./outbreak { Markets, Outbreak, StepLimit }
+import ./outbreak_csv
 import ./query { Direction, Query }
 import ./report { movement_count }
 import ./sealed_file
@@ -61,6 +63,7 @@ type Command =
   | merge  // merge the sealed files, and drop withdrawn movements
   | forward(farm: Name, Tracing)  // list the properties that the farm's stock could have reached
   | backward(farm: Name, Tracing)  // list the properties whose stock could have reached the farm
+  | outbreak(OutbreakCommand)  // trace many infected properties at once
   | list(Listing)  // print every movement as CSV
   | status  // list the segments, with their dates
   | verify  // check every file, and that both directions have the same movements
@@ -76,6 +79,28 @@ data Tracing {
 } where first_day(since) <= last_day(until), "--since is after --until"
 
 Tracing is cli.Cli { since as "--since DATE", until as "--until DATE" }
+
+// CASES is a CSV file with the columns property, since and until.
+type OutbreakCommand =
+  // list the properties that the cases' stock could have reached
+  | forward(cases: cli.FileOrDash, OutbreakTracing)
+  // list the properties whose stock could have reached the cases
+  | backward(cases: cli.FileOrDash, OutbreakTracing)
+
+data OutbreakTracing {
+  since: time.Date?,   // use only movements that arrived on or after this day
+  until: time.Date?,   // use only movements that arrived on or before this day
+  markets: cli.File?,  // a CSV file of each market's property, and the most days that stock stays
+  steps: StepLimit?,   // use only chains of at most N movements
+  brief: Bool,         // leave out the chains
+} where first_day(since) <= last_day(until), "--since is after --until"
+
+OutbreakTracing is cli.Cli {
+  since as "--since DATE",
+  until as "--until DATE",
+  markets as "--markets FILE",
+  steps as "--steps N"
+}
 
 data Listing {
   order: Order = :reference,  // what to sort by
@@ -121,7 +146,24 @@ fn merge(folder: Path) {
 fn trace_farm(folder: Path, direction: Direction, farm: Name, options: Tracing) {
   window = Span { first: first_day(options.since), last: last_day(options.until) }
   found = store.read(folder, opened => opened.trace(Query { direction, farm, window }))
-  io.with_stdout(print => report.print_contacts(found, not options.brief, print))
+  io.with_stdout(print => {
+    report.print_contacts(found.list(), not options.brief, name => found.chain(name), print)
+  })
+}
+
+fn trace_outbreak(folder: Path, direction: Direction, file: Path?, options: OutbreakTracing) {
+  cases = outbreak_csv.parse_cases(read_csv(file))
+  markets = match options.markets {
+    some(listed) => outbreak_csv.parse_markets(read_csv(listed.path()))
+    none => Markets()
+  }
+
+  window = Span { first: first_day(options.since), last: last_day(options.until) }
+  asked = Outbreak(direction, cases, markets, window, options.steps)
+  found = store.read(folder, opened => opened.trace_outbreak(asked))
+  io.with_stdout(print => {
+    report.print_contacts(found.list(), not options.brief, name => found.chain(name), print)
+  })
 }
 
 fn list(folder: Path, order: Order) {
@@ -144,6 +186,8 @@ fn run(folder: Path, command: Command) {
     :merge => merge(folder)
     :forward(farm, options) => trace_farm(folder, :forward, farm, options)
     :backward(farm, options) => trace_farm(folder, :backward, farm, options)
+    :outbreak(:forward(cases, options)) => trace_outbreak(folder, :forward, cases.path(), options)
+    :outbreak(:backward(cases, options)) => trace_outbreak(folder, :backward, cases.path(), options)
     :list(options) => list(folder, options.order)
     :status => {
       status = store.read(folder, report.status)

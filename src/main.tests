@@ -197,6 +197,144 @@ test "a trace crosses sealed files and the log" with scenarios {
   })
 }
 
+const sale_week = """
+  reference,sender,receiver,departed,arrived
+  M1,Ash,Mart,2027-01-04,
+  M2,Mart,Birch,2027-01-05,
+  M3,Mart,Cedar,2027-01-08,
+  M4,Birch,Mart,2027-01-11,
+  M5,Mart,Dale,2027-01-12,
+  M6,Ash,Elm,2027-01-02,2027-01-04
+  M7,Ash,Fir,2027-01-06,2027-01-07
+  M8,Birch,Gum,2027-01-06,
+  M9,Ash,Gum,2027-01-06,2027-01-09
+  M10,Gum,"Holly, Upper",2027-01-10,
+  M11,Fir,Ash,2027-01-08,
+  M12,Ash,Ivy,2027-01-09,
+
+  """
+
+// Runs `scene` on a store of the sale week, first while it's logged and then when it's sealed.
+fn with_sale_week(scene: fn()) {
+  with_store([], () => {
+    write_file("markets.csv", "property,days\nMart,1\nOld Mart,0\n")
+    expect imported(sale_week) == "added 12 movements\n"
+    scene()
+    _ = output("seal")
+    scene()
+  })
+}
+
+fn run_outbreak(arguments: Str, cases: Str) -> CommandResult {
+  run_command("db outbreak {arguments}", input: "property,since,until\n{cases}\n")
+}
+
+fn outbreak_output(arguments: Str, cases: Str) -> Text {
+  outcome = run_outbreak(arguments, cases)
+  expect (outcome.exit_code, outcome.stderr) == (0, "")
+  outcome.stdout
+}
+
+const ash_and_fir = "Ash,2027-01-03,2027-01-06\nFir,2027-01-08,"
+
+test "an outbreak keeps to each case's dates and each market's days" with scenarios {
+  with_sale_week(() => {
+    expect outbreak_output("forward - --markets markets.csv", ash_and_fir) == """
+      2027-01-04 Mart
+        M1: Ash -> Mart, left 2027-01-04, arrived 2027-01-04
+      2027-01-05 Birch
+        M1: Ash -> Mart, left 2027-01-04, arrived 2027-01-04
+        M2: Mart -> Birch, left 2027-01-05, arrived 2027-01-05
+      2027-01-06 Gum
+        M1: Ash -> Mart, left 2027-01-04, arrived 2027-01-04
+        M2: Mart -> Birch, left 2027-01-05, arrived 2027-01-05
+        M8: Birch -> Gum, left 2027-01-06, arrived 2027-01-06
+      2027-01-07 Fir
+        M7: Ash -> Fir, left 2027-01-06, arrived 2027-01-07
+      2027-01-08 Ash
+        M11: Fir -> Ash, left 2027-01-08, arrived 2027-01-08
+      2027-01-09 Ivy
+        M11: Fir -> Ash, left 2027-01-08, arrived 2027-01-08
+        M12: Ash -> Ivy, left 2027-01-09, arrived 2027-01-09
+      2027-01-10 Holly, Upper
+        M9: Ash -> Gum, left 2027-01-06, arrived 2027-01-09
+        M10: Gum -> Holly, Upper, left 2027-01-10, arrived 2027-01-10
+      2027-01-12 Dale
+        M1: Ash -> Mart, left 2027-01-04, arrived 2027-01-04
+        M2: Mart -> Birch, left 2027-01-05, arrived 2027-01-05
+        M4: Birch -> Mart, left 2027-01-11, arrived 2027-01-11
+        M5: Mart -> Dale, left 2027-01-12, arrived 2027-01-12
+
+      """
+  })
+}
+
+test "an outbreak can be limited in steps and days" with scenarios {
+  with_sale_week(() => {
+    options = "--steps 2 --until 2027-01-10 --brief"
+    expect outbreak_output("forward - {options}", "Ash,2027-01-03,2027-01-06") == """
+      2027-01-04 Mart
+      2027-01-05 Birch
+      2027-01-07 Fir
+      2027-01-08 Cedar
+      2027-01-09 Gum
+      2027-01-10 Holly, Upper
+
+      """
+
+    cases = "Gum,2027-01-07,2027-01-09\nMart,2027-01-11,"
+    expect outbreak_output("backward - --markets markets.csv --steps 2", cases) == """
+      2027-01-09 Ash
+        M9: Ash -> Gum, left 2027-01-06, arrived 2027-01-09
+      2027-01-11 Birch
+        M4: Birch -> Mart, left 2027-01-11, arrived 2027-01-11
+
+      """
+    expect outbreak_output("backward - --steps 1 --since 2027-01-10 --brief", cases)
+      == "2027-01-11 Birch\n"
+  })
+}
+
+test "a file of one undated case lists what a trace does" with scenarios {
+  question = each("forward", "backward")
+  with_sale_week(() => {
+    write_file("cases.csv", "property,since,until\nBirch,,\n")
+    expect output("outbreak {question} cases.csv --brief") == output("{question} Birch --brief")
+  })
+}
+
+test "a mistyped case isn't taken for one with no contacts" with scenarios {
+  question = each("forward -", "backward -", "forward - --until 2026-01-01")
+  with_sale_week(() => {
+    expect run_outbreak(question, "Ash,,\nAhs,2027-01-03,")
+      == refusal("no movement is from or to Ahs")
+    expect outbreak_output(question, "Ash,2028-01-01,\nIvy,,2026-01-01") == ""
+  })
+}
+
+test "a case whose movements have all been withdrawn is refused" with scenarios {
+  with_store(history, () => {
+    _ = output("withdraw W1")
+    expect run_outbreak("forward -", "Ash,,") == refusal("no movement is from or to Ash")
+  })
+}
+
+test "an outbreak with a bad file or command line prints no answer" with scenarios {
+  with_sale_week(() => {
+    expect run_outbreak("forward -", "") == refusal("there are no cases")
+    write_file("bad.csv", "property,days\nOld Mart,-1\n")
+    expect run_outbreak("forward - --markets bad.csv", "Ash,,")
+      == refusal("in the markets, days: must be a whole number from 0 up, on line 2")
+    expect run_outbreak("forward - --markets lost.csv", "Ash,,")
+      == CommandResult { exit_code: 3, stderr: "movegraph: lost.csv: no such file or folder\n" }
+
+    for options in ["--steps 0", "--steps -1", "--since 2027-01-05 --until 2027-01-04"] {
+      outcome = run_outbreak("forward - {options}", "Ash,,")
+      expect (outcome.exit_code, outcome.stdout) == (2, "")
+    }
+  })
+}
+
 test "a sealed movement's reference is still taken" with scenarios {
   with_store(["add W1 Ash Birch 2027-01-04", "seal"], () => {
     expect output("add W1 Ash Birch 2027-01-04") == "added 0 movements, and skipped 1 repeat\n"
@@ -486,6 +624,7 @@ const history_files: List<Text> = [
 
 const withdrawn_file = "db/000000.withdrawn"
 const withdrawn_row = "{header}W3,Ash,Elm,2027-01-04,\n"
+const history_cases = "property,since,until\nAsh,,\nElm,,\n"
 
 type HistoryFile = Int where 0 <= it < 8
 
@@ -493,7 +632,16 @@ type HistoryFile = Int where 0 <= it < 8
 test "damage is reported, and never changes an answer" (file: HistoryFile, position: u16, flip: u8)
     with scenarios {
   with_store(history, () => {
-    questions = ["forward Ash", "backward Elm", "list", "list --by sender", "list --by receiver"]
+    write_file("cases.csv", history_cases)
+    questions = [
+      "forward Ash",
+      "backward Elm",
+      "outbreak forward cases.csv",
+      "outbreak backward cases.csv",
+      "list",
+      "list --by sender",
+      "list --by receiver",
+    ]
     answers = questions.map(question => output(question))
 
     path = history_files[file]
@@ -673,11 +821,20 @@ test "a withdrawal doesn't wait for a slow trace" with scenarios {
 
 // Pauses a reader as it comes to one of the files, and makes a whole change in the meantime.
 test "no reader holds up a change, and each answers as of before it or after it" with scenarios {
-  question = each("forward Ash", "backward Elm", "forward Elm", "list", "status", "verify")
+  question = each(
+    "forward Ash",
+    "backward Elm",
+    "forward Elm",
+    "outbreak forward cases.csv",
+    "list",
+    "status",
+    "verify",
+  )
   paths = history_files + [withdrawn_file]
   path = paths[each(0..paths.size)]
   change = each(Action.add, Action.withdraw, Action.seal, Action.merge)
   with_store(history, () => {
+    write_file("cases.csv", history_cases)
     before = run_command("db {question}")
     stall(path)
     reader = start_command("db {question}")

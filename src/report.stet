@@ -1,13 +1,17 @@
 // What the commands print for people.
-import ./contacts { Contacts }
-import ./movement { Movement, date_of }
+import ./movement { Day, Movement, Name, date_of }
 import ./store { Store }
 
-pub fn print_contacts<E>(found: Contacts, with_chains: Bool, print: fn([u8]) fails E) {
-  for (day, property) in found.list() {
+pub fn print_contacts<E>(
+  contacts: [(Day, Name)],
+  with_chains: Bool,
+  chain_of: fn(Str) -> List<Movement>,
+  print: fn([u8]) fails E,
+) {
+  for (day, property) in contacts {
     print("{date_of(day)} {property}\n")
     if not with_chains { continue }
-    for movement in found.chain(property) { print(chain_line(movement)) }
+    for movement in chain_of(property) { print(chain_line(movement)) }
   }
 }
 

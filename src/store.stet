@@ -4,11 +4,14 @@ import file_trees
 import io
 import ./backlog
 import ./contacts { Contacts }
+import ./exposures { Exposures }
 import ./log { Entry }
 import ./manifest { Manifest }
-import ./movement { Movement, Name, all_time }
+import ./movement { Movement, Name, Span, all_time }
 import ./order { Order }
-import ./query { Query }
+import ./outbreak { Outbreak }
+import ./outbreak_search
+import ./query { Direction, Query }
 import ./search
 import ./segment { Segment }
 import ./summary { Summary }
@@ -159,16 +162,15 @@ pub fn Store.trace(self, query: Query) -> Contacts {
     adjacency.is_of(@folder, @manifest.segments_within(query.window), @logged)
   }
 
-  order: Order = if query.direction is :forward { :sender } else { :receiver }
-  adjacency = View.open(@folder, order, @manifest.segments_within(query.window), @logged)
-  found = trace_in(adjacency, query)
-
-  // A mistyped name mustn't look like a farm that has had no contacts.
-  if found.steps.is_empty() and not @has_property(query.farm) {
-    fail Refusal.unknown_property(query.farm)
-  }
-
+  found = trace_in(@adjacency(query.direction, query.window), query)
+  if found.steps.is_empty() { @check_known([query.farm]) }
   found
+}
+
+// Opens the movements that a trace of these days could use, by the end that it comes to first.
+fn Store.adjacency(self, direction: Direction, window: Span) -> View {
+  order: Order = if direction is :forward { :sender } else { :receiver }
+  View.open(@folder, order, @manifest.segments_within(window), @logged)
 }
 
 fn trace_in(adjacency: View, query: Query) -> Contacts {
@@ -192,8 +194,24 @@ fn trace_in(adjacency: View, query: Query) -> Contacts {
   search.find_contacts(query, property => adjacency.find([property], query.window))
 }
 
-fn Store.has_property(self, name: Str) -> Bool {
-  [Order.sender, :receiver].any(order => not @view(order).find([name], all_time).is_empty())
+pub fn Store.trace_outbreak(self, asked: Outbreak) -> Exposures {
+  adjacency = @adjacency(asked.direction, asked.window)
+  found =
+    outbreak_search.find_exposures(asked, property => adjacency.find([property], asked.window))
+  @check_known(found.idle_cases())
+  found
+}
+
+// Refuses a name that no movement has, so that a typing mistake can't look like a farm that has had
+// no contacts.
+fn Store.check_known(self, take names: List<Name>) {
+  for order in [Order.sender, :receiver] {
+    if names.is_empty() { return }
+    everything = @view(order)
+    names.retain(name => everything.find([name], all_time).is_empty())
+  }
+
+  if names.first() is some(name) { fail Refusal.unknown_property(name) }
 }
 
 // Checks the sealed files and the withdrawals, and returns how many movements the store has.

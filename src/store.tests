@@ -4,7 +4,7 @@ import sim
 import system { FakeDisk }
 import tasks
 import ./model { Farm, SmallDay, Trip }
-import ./movement { Span }
+import ./outbreak_model
 
 with Fs, Disk, FileInfo, FileControl = FakeDisk.new()
 
@@ -106,6 +106,26 @@ fn check_traces(expected: [Movement], farm: Name, window: Span) {
   }
 }
 
+fn check_outbreaks(expected: [Movement], edit rng: random.Rng) {
+  opened = open("db")
+  for direction in Direction.all {
+    asked = outbreak_model.random_outbreak(edit rng, direction)
+    named = expected.flat_map(movement => [movement.sender, movement.receiver])
+    if asked.cases.any(case => not named.has(case.property)) {
+      expect opened.trace_outbreak(asked) fails :unknown_property(_)
+      continue
+    }
+
+    found = opened.trace_outbreak(asked)
+    outbreak_model.check_answer(found, asked, expected)
+    plain = outbreak_search.find_exposures(asked, property => {
+      expected.filter(movement => direction.near(movement) == property)
+    })
+
+    expect Farm.all.all(farm => found.chain(farm.name) == plain.chain(farm.name))
+  }
+}
+
 test "a store agrees with a plain list" (
   steps: Steps,
   farm: Farm,
@@ -128,6 +148,7 @@ test "a busy store with many corrections agrees with a plain list" (seed: u32) {
     take_step(busy_step(edit rng, expected), edit expected)
     check_listings(expected)
     check_traces(expected, "ash", Span { first: rng.below(3), last: 5 + rng.below(5) })
+    check_outbreaks(expected, edit rng)
   }
 }
 
