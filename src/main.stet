@@ -93,6 +93,7 @@ data OutbreakTracing {
   markets: cli.File?,  // a CSV file of each market's property, and the most days that stock stays
   steps: StepLimit?,   // use only chains of at most N movements
   brief: Bool,         // leave out the chains
+  csv: Bool,           // print a row of CSV for each contact
 } where first_day(since) <= last_day(until), "--since is after --until"
 
 OutbreakTracing is cli.Cli {
@@ -162,7 +163,11 @@ fn trace_outbreak(folder: Path, direction: Direction, file: Path?, options: Outb
   asked = Outbreak(direction, cases, markets, window, options.steps)
   found = store.read(folder, opened => opened.trace_outbreak(asked))
   io.with_stdout(print => {
-    report.print_contacts(found.list(), not options.brief, name => found.chain(name), print)
+    if options.csv {
+      outbreak_csv.print_contacts(found, print)
+    } else {
+      report.print_contacts(found.list(), not options.brief, name => found.chain(name), print)
+    }
   })
 }
 

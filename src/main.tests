@@ -295,6 +295,37 @@ test "an outbreak can be limited in steps and days" with scenarios {
   })
 }
 
+test "an outbreak's CSV gives each contact's case and steps" with scenarios {
+  options = "--markets markets.csv --csv{each("", " --brief")}"
+  with_sale_week(() => {
+    expect outbreak_output("forward - {options}", ash_and_fir) == """
+      date,property,case,steps,fewest_steps,reference
+      2027-01-04,Mart,Ash,1,1,M1
+      2027-01-05,Birch,Ash,2,2,M2
+      2027-01-06,Gum,Ash,3,1,M8
+      2027-01-07,Fir,Ash,1,1,M7
+      2027-01-08,Ash,Fir,1,1,M11
+      2027-01-09,Ivy,Fir,2,2,M12
+      2027-01-10,"Holly, Upper",Ash,2,2,M10
+      2027-01-12,Dale,Ash,4,4,M5
+
+      """
+
+    cases = "Cedar,,\nDale,2027-01-12,2027-01-12\n\"Holly, Upper\",2027-01-10,"
+    expect outbreak_output("backward - {options}", cases) == """
+      date,property,case,steps,fewest_steps,reference
+      2027-01-08,Mart,Cedar,1,1,M3
+      2027-01-10,Ash,"Holly, Upper",2,2,M9
+      2027-01-10,Birch,"Holly, Upper",2,2,M8
+      2027-01-10,Gum,"Holly, Upper",1,1,M10
+
+      """
+
+    expect outbreak_output("forward - {options}", "Ivy,,")
+      == "date,property,case,steps,fewest_steps,reference\n"
+  })
+}
+
 test "a file of one undated case lists what a trace does" with scenarios {
   question = each("forward", "backward")
   with_sale_week(() => {
@@ -306,7 +337,7 @@ test "a file of one undated case lists what a trace does" with scenarios {
 test "a mistyped case isn't taken for one with no contacts" with scenarios {
   question = each("forward -", "backward -", "forward - --until 2026-01-01")
   with_sale_week(() => {
-    expect run_outbreak(question, "Ash,,\nAhs,2027-01-03,")
+    expect run_outbreak("{question} --csv", "Ash,,\nAhs,2027-01-03,")
       == refusal("no movement is from or to Ahs")
     expect outbreak_output(question, "Ash,2028-01-01,\nIvy,,2026-01-01") == ""
   })

@@ -1,8 +1,9 @@
-// An outbreak's cases and markets as CSV.
+// An outbreak's cases, markets and contacts as CSV.
 import csv
 import time
 import ./csv_input { BadInput }
-import ./movement { Name, Span, first_day, last_day }
+import ./exposures { Contact, Exposures }
+import ./movement { Name, Span, date_of, first_day, last_day }
 import ./outbreak { Case, Markets }
 
 data CaseRecord { property: Name, since: time.Date?, until: time.Date? }
@@ -50,4 +51,19 @@ pub fn parse_markets(input: [u8]) -> Markets {
 
 fn listed_twice(property: Str, line: Int) -> BadInput {
   BadInput { problem: "{property} is listed twice, on line {line}" }
+}
+
+pub fn print_contacts<E>(found: Exposures, print: fn([u8]) fails E) {
+  print("date,property,case,steps,fewest_steps,reference\n")
+  for (_, property) in found.list() {
+    print(row(property, found.contact(property) else panic("a listed property has a contact")))
+  }
+}
+
+fn row(property: Str, contact: Contact) -> Text {
+  Contact { day, case, steps, fewest_steps, reference } = contact
+  var line = ""
+  cells: [Text; 6] = ["{date_of(day)}", property, case, "{steps}", "{fewest_steps}", reference]
+  csv.add_exact_row(edit line, cells, ',', :lf)
+  line
 }

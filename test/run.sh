@@ -31,8 +31,10 @@ test "$("$PROGRAM" db verify)" = 'verified 21 movements'
 test "$("$PROGRAM" db list | "$PROGRAM" db import -)" = 'added 0 movements, and skipped 21 repeats'
 
 # Output that can't be written is trouble with a file, whichever command it's from.
+printf 'property,since,until\nBirch,,\n' > cases.csv
 for command in 'add W2 Birch Cedar 2027-01-06' seal 'withdraw W2' merge 'forward Birch' \
-    'backward Birch' list status verify; do
+    'backward Birch' 'outbreak forward cases.csv' 'outbreak backward cases.csv --csv' \
+    list status verify; do
   code=0
   "$PROGRAM" db $command > /dev/full 2> error || code=$?
   echo "$command: $code: $(cat error)" > out
