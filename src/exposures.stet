@@ -33,16 +33,18 @@ fn final_score(outbreak: Outbreak, chain: Chain) -> Score {
   Score { ..chain.score, day: chain.movement.arrived }
 }
 
-pub fn Exposures.add(edit self, take chain: Chain) {
+// Returns the chain's position.
+pub fn Exposures.add(edit self, take chain: Chain) -> Size {
   at = @chains.size
   @chains.push(chain)
   property = @outbreak.direction.far(chain.movement)
-  if property == @outbreak.cases[chain.score.case].property { return }
+  if property == @outbreak.cases[chain.score.case].property { return at }
 
   score = final_score(@outbreak, chain)
   edit best = @best.get_or_insert(property, Best { shown: at, shortest: at })
   if score.rank() < final_score(@outbreak, @chains[best.shown]).rank() { best.shown = at }
   if score.steps < @chains[best.shortest].score.steps { best.shortest = at }
+  at
 }
 
 // Returns none if the property has had no contact.
