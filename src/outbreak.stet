@@ -29,6 +29,21 @@ pub fn Outbreak.new(
   Outbreak { direction, cases, markets, window, max_steps }
 }
 
+// Returns the part of the window in which a chain's movements can arrive. Going forward, none is
+// before the first of the cases' dates, and going backward, none is after the last.
+pub fn Outbreak.reach(self) -> Span {
+  var first = @window.last, last = @window.first
+  for case in @cases {
+    first = min(first, case.dates.first)
+    last = max(last, case.dates.last)
+  }
+
+  match @direction {
+    :forward => Span { first: max(first, @window.first), last: @window.last }
+    :backward => Span { first: @window.first, last: min(last, @window.last) }
+  }
+}
+
 // Whether a movement at the case is within the case's dates.
 pub fn Outbreak.is_in_time(self, case: Case, movement: Movement) -> Bool {
   day = if @direction is :forward { movement.departed } else { movement.arrived }

@@ -195,9 +195,9 @@ fn trace_in(adjacency: View, query: Query) -> Contacts {
 }
 
 pub fn Store.trace_outbreak(self, asked: Outbreak) -> Exposures {
-  adjacency = @adjacency(asked.direction, asked.window)
-  found =
-    outbreak_search.find_exposures(asked, property => adjacency.find([property], asked.window))
+  reach = asked.reach()
+  adjacency = @adjacency(asked.direction, reach)
+  found = outbreak_search.find_exposures(asked, property => adjacency.find([property], reach))
   @check_known(found.idle_cases())
   found
 }

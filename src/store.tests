@@ -4,6 +4,7 @@ import sim
 import system { FakeDisk }
 import tasks
 import ./model { Farm, SmallDay, Trip }
+import ./outbreak { Case }
 import ./outbreak_model
 
 with Fs, Disk, FileInfo, FileControl = FakeDisk.new()
@@ -255,6 +256,24 @@ test "a trace doesn't open a segment whose dates are outside its window" {
   expect open("db").trace(query).day("birch") == 5
   opened = open("db")
   expect opened.trace(Query { ..query, window: all_time }) fails io.Error { reason: :missing, .. }
+}
+
+test "an outbreak doesn't open a segment that its cases' dates rule out" {
+  create("db")
+  for day in [1, 5] {
+    _ = change_db((edit opened) => opened.add(batch(day)))
+    _ = change_db((edit opened) => opened.seal())
+  }
+
+  io.remove("db/000002.by-sender")
+  source = Case { property: "ash", dates: Span { first: 2, last: 5 } }
+  onward = open("db").trace_outbreak(Outbreak(:forward, [source], Map(), all_time, none))
+  expect onward.contact("birch")?.day == 5
+
+  io.remove("db/000004.by-receiver")
+  target = Case { property: "birch", dates: Span { first: 1, last: 4 } }
+  sources = open("db").trace_outbreak(Outbreak(:backward, [target], Map(), all_time, none))
+  expect sources.contact("ash")?.day == 1
 }
 
 test "an add that seals and merges is all or nothing, wherever the power fails" {
