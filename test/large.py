@@ -1,6 +1,8 @@
 #!/usr/bin/env python3
-"""Checks traces of a large store, built by the program $PROGRAM, against a sweep through the days."""
+"""Checks the program $PROGRAM's traces and outbreaks on large stores, against plain searches."""
+import collections
 import datetime
+import functools
 import os
 import random
 import re
@@ -52,6 +54,73 @@ def checked_trace(live, direction, farm, since):
     return contacts
 
 
+def outbreak(store, direction, cases, markets, *options):
+    """Returns the rows of an outbreak's CSV."""
+    tables = {"cases.csv": [("property", "since", "until"), *cases],
+              "markets.csv": [("property", "days"), *markets.items()]}
+    for path, rows in tables.items():
+        with open(path, "w") as file:
+            file.writelines(",".join(map(str, row)) + "\n" for row in rows)
+    files = "cases.csv", "--markets", "markets.csv"
+    text = run(store, "outbreak", direction, *files, "--csv", *options)
+    return [line.split(",") for line in text.splitlines()[1:]]
+
+
+def plain_outbreak(rows, direction, cases, markets, max_steps):
+    """Searches breadth first from each case's movements in turn. It leaves out references."""
+    near, far = (1, 2) if direction == "forward" else (2, 1)
+    number = {date(day): day for day in range(300)}
+    at, routes = collections.defaultdict(list), collections.defaultdict(set)
+    for position, row in enumerate(rows):
+        at[row[near]].append(position)
+
+    def connects(row, other):
+        earlier, later = (row, other) if direction == "forward" else (other, row)
+        return 0 <= number[later[3]] - number[earlier[4]] <= markets.get(row[far], 300)
+
+    @functools.cache
+    def onward(end):
+        return [other for other in at[rows[end][far]] if connects(rows[end], rows[other])]
+
+    for case, since, until in cases:
+        for start in at[case]:
+            if not since <= rows[start][3 if direction == "forward" else 4] <= until:
+                continue
+            reached, seen, steps = {start}, {start}, 1
+            while reached and steps <= max_steps:
+                for end in reached:
+                    last = rows[end if direction == "forward" else start]
+                    if rows[end][far] != case:
+                        routes[rows[end][far]].add((last[4], steps, case))
+                reached = set().union(*map(onward, reached)) - seen
+                seen |= reached
+                steps += 1
+
+    answer = []
+    for name, found in routes.items():
+        day, steps, case = min(found)
+        answer.append([day, name, case, str(steps), str(min(route[1] for route in found))])
+    return sorted(answer)
+
+
+def check_outbreaks(live):
+    """A hundred cases over four weeks, one of which is a saleyard."""
+    since, until = date(150), date(177)
+    rows = [row for row in live if since <= row[4] <= until]
+    cases = [(f"P{n}", date(148 + n % 15), date(163 + n % 17)) for n in [7, *range(100, 199)]]
+    markets = {f"P{n}": n % 4 for n in range(18)}
+    for direction in ("forward", "backward"):
+        for steps in (3, 1000):
+            options = "--since", since, "--until", until, "--steps", str(steps)
+            found = [row[:5] for row in outbreak("db", direction, cases, markets, *options)]
+            assert len(found) > 1000
+            assert found == plain_outbreak(rows, direction, cases, markets, steps)
+
+        alone = outbreak("db", direction, [("P7", "", "")], {})
+        traced = run("db", direction, "P7", "--brief").splitlines()
+        assert [f"{row[0]} {row[1]}" for row in alone] == traced
+
+
 def check_district():
     """240,000 movements, a quarter of whose ends are at 20 saleyards, in 20 sealed batches."""
     rng = random.Random(1)
@@ -80,6 +149,8 @@ def check_district():
     for name in (f"P{n}" for n in range(100, 130)):
         assert sources.get(name) == earliest_contacts(by_departure, name, since).get("P7"), name
 
+    check_outbreaks(live)
+
     traces = [run("db", direction, "P7") for direction in ("forward", "backward")]
     run("db", "merge")
     assert run("db", "import", "-", rows=sent) == (
@@ -98,7 +169,22 @@ def check_long_chain():
     run("chain", "import", "-", rows=rows)
     assert run("chain", "forward", "P0", "--brief").count("\n") == 100_000
     assert run("chain", "backward", "P100000", "--brief").count("\n") == 100_000
+    for direction, case in (("forward", "P0"), ("backward", "P100000")):
+        found = outbreak("chain", direction, [(case, "", "")], {})
+        assert sorted(int(row[3]) for row in found) == list(range(1, 100_001))
+
+
+def check_busy_market():
+    """50,000 arrivals from a hundred cases, and 50,000 departures, which make a billion pairs."""
+    run("market", "init")
+    rows = [(f"A{n}", f"C{n % 100:02}", "Mart", date(n % 28), "") for n in range(50_000)]
+    rows += [(f"D{n}", "Mart", f"P{n}", date(n % 28), "") for n in range(50_000)]
+    run("market", "import", "-", rows=rows)
+    cases = [(f"C{n:02}", "", "") for n in range(100)]
+    for markets in ({}, {"Mart": 0}, {"Mart": 20}):
+        assert len(outbreak("market", "forward", cases, markets)) == 50_001
 
 
 check_district()
 check_long_chain()
+check_busy_market()
