@@ -5,6 +5,9 @@ import ./query { Direction }
 // An infected property. A chain has to leave it within `dates`, or going backward, arrive there.
 pub data Case { property: Name, dates: Span }
 
+// For each case, its dates.
+pub type Cases = Map<Name, Span>
+
 // For each market, the most days that a chain can stay there.
 pub type Markets = Map<Name, Size>
 
@@ -20,11 +23,12 @@ pub type Outbreak {
 
 pub fn Outbreak.new(
   direction: Direction,
-  take cases: List<Case>,
+  dates: Cases,
   take markets: Markets,
   window: Span,
   max_steps: StepLimit?,
 ) -> Outbreak {
+  var cases = dates.map((property, span) => Case { property, dates: span })
   cases.sort_by(case => case.property[..])
   Outbreak { direction, cases, markets, window, max_steps }
 }

@@ -4,24 +4,22 @@ import time
 import ./csv_input { BadInput }
 import ./exposures { Contact, Exposures }
 import ./movement { Name, Span, date_of, first_day, last_day }
-import ./outbreak { Case, Markets }
+import ./outbreak { Cases, Markets }
 
 data CaseRecord { property: Name, since: time.Date?, until: time.Date? }
 
 CaseRecord is csv.Csv
 
-// There's at least one case, and no property is in two of them.
-pub fn parse_cases(input: [u8]) -> List<Case> {
-  var cases = List<Case>(), seen = Set<Name>()
+pub fn parse_cases(input: [u8]) -> Cases {
+  var cases = Cases()
   csv_input.each_row<CaseRecord>(input, (take record, line) => {
     CaseRecord { property, since, until } = take record
     if first_day(since) > last_day(until) {
       fail BadInput { problem: "{property}'s since is after its until, on line {line}" }
     }
 
-    if seen.has(property) { fail listed_twice(property, line) }
-    seen.add(property)
-    cases.push(Case { property, dates: Span { first: first_day(since), last: last_day(until) } })
+    if cases.has(property) { fail listed_twice(property, line) }
+    cases[property] = Span { first: first_day(since), last: last_day(until) }
   }) catch bad {
     fail BadInput { problem: "in the cases, {bad.problem}" }
   }

@@ -10,12 +10,14 @@ fn problem_of<T: Owned>(parse: fn() -> T fails BadInput) -> Text? {
 test "cases are found by their headings, and an empty date sets no limit" {
   input = "until,vet,property,since\r\n,Jo,\"Ash, Upper\",\r\n1970-01-03,,Birch,1970-01-03\r\n"
     + ",,Cedar,1970-01-02\r\n1970-01-02,,Dale,\r\n"
-  expect parse_cases(input) == [
-    Case { property: "Ash, Upper", dates: all_time },
-    Case { property: "Birch", dates: Span { first: 2, last: 2 } },
-    Case { property: "Cedar", dates: Span { first: 1, last: all_time.last } },
-    Case { property: "Dale", dates: Span { first: all_time.first, last: 1 } },
+  expected: List<(Name, Span)> = [
+    ("Ash, Upper", all_time),
+    ("Birch", Span { first: 2, last: 2 }),
+    ("Cedar", Span { first: 1, last: all_time.last }),
+    ("Dale", Span { first: all_time.first, last: 1 }),
   ]
+
+  expect parse_cases(input) == Map.of_pairs(expected)
 }
 
 test "a bad case is refused" {

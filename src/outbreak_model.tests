@@ -4,21 +4,18 @@ import random
 import ./exposures { Exposures }
 import ./model { Farm }
 import ./movement { Movement, Span, all_time }
-import ./outbreak { Case, Markets, Outbreak }
+import ./outbreak { Case, Cases, Markets, Outbreak }
 import ./query { Direction }
 
 // About two of the five farms are cases, and about two are markets.
 pub fn random_outbreak(edit rng: random.Rng, direction: Direction) -> Outbreak {
-  var cases = List<Case>(), markets = Markets()
-  for farm in Farm.all {
-    if rng.below(5) < 2 {
-      cases.push(Case { property: farm.name, dates: random_span(edit rng) })
-    }
-
+  var cases = Cases(), markets = Markets(), farms = copy Farm.all[..]
+  rng.shuffle(edit farms)
+  for farm in farms {
+    if rng.below(5) < 2 { cases[farm.name] = random_span(edit rng) }
     if rng.below(5) < 2 { markets[farm.name] = rng.below(3) }
   }
 
-  rng.shuffle(edit cases)
   max_steps: outbreak.StepLimit? = if rng.below(2) == 0 { none } else { 1 + rng.below(4) }
   Outbreak(direction, cases, markets, random_span(edit rng), max_steps)
 }

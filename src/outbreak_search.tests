@@ -1,7 +1,7 @@
 import random
 import ./model { Farm, SmallDay, Trip }
 import ./movement { Day, Span, all_time }
-import ./outbreak { Case, Markets, StepLimit }
+import ./outbreak { Case, Cases, Markets, StepLimit }
 import ./outbreak_model
 import ./query { Direction, Query }
 import ./search
@@ -16,6 +16,8 @@ fn trace_list(movements: [Movement], outbreak: Outbreak) -> Exposures {
 }
 
 fn undated(property: Name) -> Case { Case { property, dates: all_time } }
+
+fn by_name(cases: [Case]) -> Cases { Map.of(cases, case => (case.property, case.dates)) }
 
 // Each row is a sender, a receiver, and the days of departure and arrival.
 type Rows = List<(Name, Name, Day, Day)>
@@ -33,8 +35,10 @@ fn summary(
     movements.push(Movement { reference: "{i}", sender, receiver, departed, arrived })
   }
 
-  found =
-    trace_list(movements, Outbreak(direction, cases, Map.of_pairs(markets), all_time, max_steps))
+  found = trace_list(
+    movements,
+    Outbreak(direction, by_name(cases), Map.of_pairs(markets), all_time, max_steps),
+  )
   found.list()
     .map(((day, property)) => {
       chain = found.chain(property).map(movement => movement.reference).join(",")
@@ -110,7 +114,8 @@ test "one undated case gives what a trace does" (seed: u32, since: SmallDay, day
       movements.filter(movement => direction.near(movement) == property)
     })
 
-    found = trace_list(movements, Outbreak(direction, [undated("ash")], Markets(), window, none))
+    found =
+      trace_list(movements, Outbreak(direction, by_name([undated("ash")]), Markets(), window, none))
     expect found.list() == traced.list()
   }
 }

@@ -4,7 +4,7 @@ import sim
 import system { FakeDisk }
 import tasks
 import ./model { Farm, SmallDay, Trip }
-import ./outbreak { Case }
+import ./outbreak { Cases }
 import ./outbreak_model
 
 with Fs, Disk, FileInfo, FileControl = FakeDisk.new()
@@ -266,13 +266,13 @@ test "an outbreak doesn't open a segment that its cases' dates rule out" {
   }
 
   io.remove("db/000002.by-sender")
-  source = Case { property: "ash", dates: Span { first: 2, last: 5 } }
-  onward = open("db").trace_outbreak(Outbreak(:forward, [source], Map(), all_time, none))
+  source: Cases = Map.of_pairs([("ash", Span { first: 2, last: 5 })])
+  onward = open("db").trace_outbreak(Outbreak(:forward, source, Map(), all_time, none))
   expect onward.contact("birch")?.day == 5
 
   io.remove("db/000004.by-receiver")
-  target = Case { property: "birch", dates: Span { first: 1, last: 4 } }
-  sources = open("db").trace_outbreak(Outbreak(:backward, [target], Map(), all_time, none))
+  target: Cases = Map.of_pairs([("birch", Span { first: 1, last: 4 })])
+  sources = open("db").trace_outbreak(Outbreak(:backward, target, Map(), all_time, none))
   expect sources.contact("ash")?.day == 1
 }
 
