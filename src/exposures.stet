@@ -1,6 +1,7 @@
 // The answer to the trace of an outbreak: each property's contact, and a chain that makes it.
 import ./movement { Day, Movement, Name, all_time }
 import ./outbreak { Outbreak }
+import ./query { Answers }
 import ./score { Score }
 
 // A chain, as its movement that's farthest from its case and the position of the chain that has the
@@ -14,6 +15,37 @@ pub type Exposures {
   pub readonly outbreak: Outbreak,
   pub readonly chains: List<Chain> = [],
   best: Map<Name, Best> = Map(),
+  pub answers: ProofOnly<Answers> = proof_only(Answers()),
+}
+  claim every at in 0..@chains.size {
+    is_sound(@outbreak, @chains, @chains[at])
+      and (@chains[at].previous is not some(before) or before < at)
+  }
+  claim every property, best in @best {
+    best.shown < @chains.size
+      and best.shortest < @chains.size
+      and exposes(@outbreak, @chains[best.shown], property)
+      and exposes(@outbreak, @chains[best.shortest], property)
+  }
+
+// Whether the chain starts at its case or goes on from one of `chains`, and has the right score.
+pub spec fn is_sound(outbreak: Outbreak, chains: [Chain], chain: Chain) -> Bool {
+  Chain { movement, previous, score } = chain
+  score.case < outbreak.cases.size and match previous {
+    none => outbreak.can_start(outbreak.cases[score.case], movement)
+      and score == first_score(outbreak, score.case, movement)
+    some(at) => at < chains.size
+      and outbreak.can_follow(chains[at].movement, movement)
+      and outbreak.has_room_after(chains[at].score.steps)
+      and score.is_next_after(chains[at].score)
+  }
+}
+
+// Whether the chain makes a contact of `property`.
+pub spec fn exposes(outbreak: Outbreak, chain: Chain, property: Str) -> Bool {
+  outbreak.direction.far(chain.movement) == property
+    and chain.score.case < outbreak.cases.size
+    and outbreak.cases[chain.score.case].property != property
 }
 
 // `case`, `steps` and `reference` describe the chain that's shown.
@@ -35,6 +67,10 @@ fn final_score(outbreak: Outbreak, chain: Chain) -> Score {
 
 // Returns the chain's position.
 pub fn Exposures.add(edit self, take chain: Chain) -> Size {
+  proved require is_sound(@outbreak, @chains, chain)
+  claim identical(@outbreak, old @outbreak) and result == old @chains.size
+  claim @chains == old @chains + [chain]
+
   at = @chains.size
   @chains.push(chain)
   property = @outbreak.direction.far(chain.movement)
@@ -60,15 +96,77 @@ pub fn Exposures.contact(self, property: Str) -> Contact? {
   }
 }
 
+// Whether the movement is in any of the chains.
+pub spec fn Exposures.has_used(self, movement: Movement) -> Bool {
+  any chain in @chains { chain.movement.value == movement }
+}
+
 // Returns the movements of the chain to show for the property, in the order of travel.
 pub fn Exposures.chain(self, property: Str) -> List<Movement> {
+  // The chain is allowed, and it's the one that the contact describes.
+  claim if @contact(property) is some(contact) {
+    (any case in @outbreak.cases {
+      case.property == contact.case and @outbreak.allows(case, result, property)
+    })
+      and result.size == contact.steps
+      and result[result.size - 1].arrived == contact.day
+      and contact.reference
+        == result[if @outbreak.direction is :forward { result.size - 1 } else { 0 }].reference
+  }
+
+  claim every link in result { @has_used(link) }
+
   best = @best.get(property) else return []
   @movements(best.shown)
 }
 
-fn Exposures.movements(self, chain: Size) -> List<Movement> {
-  var movements = List<Movement>(), next: Size? = chain
+// A contact's fewest steps are those of an allowed chain.
+pub proof fn fewest_steps_are_possible(found: Exposures, property: Name) {
+  claim if found.contact(property) is some(contact) {
+    chain = found.movements(found.best[property].shortest)
+    chain.size == contact.fewest_steps
+      and chain.all(link => found.has_used(link))
+      and any case in found.outbreak.cases { found.outbreak.allows(case, chain, property) }
+  }
+}
+
+fn Exposures.movements(self, position: Size) -> List<Movement> {
+  require position < @chains.size
+  spec chain = @chains[position]
+  spec direction = @outbreak.direction
+  claim if exposes(@outbreak, chain, direction.far(chain.movement)) {
+    @outbreak.allows(@outbreak.cases[chain.score.case], result, direction.far(chain.movement))
+  }
+
+  claim result.size == chain.score.steps > 0
+  claim result[result.size - 1].arrived == final_score(@outbreak, chain).day
+  claim result[if direction is :forward { result.size - 1 } else { 0 }] == chain.movement.value
+  claim every link in result { @has_used(link) }
+
+  var movements = List<Movement>(), next: Size? = position
   while next is some(at) {
+    invariant if movements.is_empty() {
+      next == position
+    } else {
+      movements[0] == chain.movement.value
+    }
+
+    invariant match next {
+      some(rest) => rest < @chains.size
+        and @chains[rest].score.case == chain.score.case
+        and @chains[rest].score.day == chain.score.day
+        and @chains[rest].score.steps + movements.size == chain.score.steps
+        and (movements.last() is not some(last)
+          or @outbreak.can_follow(@chains[rest].movement, last))
+      none => movements.last() is some(last)
+        and movements.size == chain.score.steps
+        and @outbreak.can_start(@outbreak.cases[chain.score.case], last)
+        and (direction is :forward or last.arrived == chain.score.day)
+    }
+
+    invariant every link in movements { link.arrived_within(@outbreak.window) and @has_used(link) }
+    invariant every i in 1..movements.size { @outbreak.can_follow(movements[i], movements[i - 1]) }
+
     movements.push(@chains[at].movement.value)
     next = @chains[at].previous
   }
@@ -79,6 +177,10 @@ fn Exposures.movements(self, chain: Size) -> List<Movement> {
 
 // Returns each property with the day of its contact, by day and then by name.
 pub fn Exposures.list(self) -> List<(Day, Name)> {
+  claim every property: Name, day: Day {
+    result.has((day, property)) == (@contact(property)?.day == day)
+  }
+
   var listed =
     @best.map((property, best) => { (final_score(@outbreak, @chains[best.shown]).day, property) })
 

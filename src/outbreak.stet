@@ -1,6 +1,6 @@
 // What the trace of an outbreak asks.
-import ./movement { Movement, Name, Span }
-import ./query { Direction }
+import ./movement { Movement, Name, Span, all_time }
+import ./query { Direction, Query }
 
 // An infected property. A chain has to leave it within `dates`, or going backward, arrive there.
 pub data Case { property: Name, dates: Span }
@@ -15,11 +15,14 @@ pub type StepLimit = Int where it >= 1
 
 pub type Outbreak {
   pub readonly direction: Direction,
-  pub readonly cases: List<Case>,  // In order of name.
+  pub readonly cases: List<Case>,
   pub readonly markets: Markets,
   pub readonly window: Span,  // Only movements that arrived within this count.
   pub readonly max_steps: StepLimit?,
 }
+  claim every j in 0..@cases.size {
+    every i in 0..j { @cases[i].property < @cases[j].property }
+  }
 
 pub fn Outbreak.new(
   direction: Direction,
@@ -28,9 +31,29 @@ pub fn Outbreak.new(
   window: Span,
   max_steps: StepLimit?,
 ) -> Outbreak {
+  claim every case: Case {
+    result.cases.has(case) == (dates.get(case.property) == case.dates)
+  }
+
   var cases = dates.map((property, span) => Case { property, dates: span })
   cases.sort_by(case => case.property[..])
   Outbreak { direction, cases, markets, window, max_steps }
+}
+
+// Whether `chain` is an allowed one between the case and `property`. The claims about outbreaks
+// rest on this, so it's written in the order of travel, and shares no code with the search.
+pub spec fn Outbreak.allows(self, case: Case, chain: [Movement], property: Str) -> Bool {
+  Query { direction: @direction, farm: case.property, window: @window }.is_contact(chain, property)
+    and property != case.property
+    and (@max_steps is not some(limit) or chain.size <= limit)
+    and match @direction {
+      :forward => case.dates.first <= chain[0].departed <= case.dates.last
+      :backward => case.dates.first <= chain[chain.size - 1].arrived <= case.dates.last
+    }
+    and every i in 1..chain.size {
+      @markets.get(chain[i].sender) is not some(days)
+        or chain[i].departed - chain[i - 1].arrived <= days
+    }
 }
 
 // Returns the part of the window in which a chain's movements can arrive. Going forward, none is
@@ -57,4 +80,23 @@ pub fn Outbreak.is_in_time(self, case: Case, movement: Movement) -> Bool {
 // Whether a chain of this many movements can have another.
 pub fn Outbreak.has_room_after(self, steps: Int) -> Bool {
   @max_steps is not some(limit) or steps < limit
+}
+
+// Whether a search that's at `property` could take `movement`, if it were in time.
+pub fn Outbreak.leads_from(self, property: Str, movement: Movement) -> Bool {
+  @direction.near(movement) == property and movement.arrived_within(@window)
+}
+
+// Whether a search from the case can take `movement` first.
+pub spec fn Outbreak.can_start(self, case: Case, movement: Movement) -> Bool {
+  @leads_from(case.property, movement) and @is_in_time(case, movement)
+}
+
+// Whether a search can take `movement` straight after `previous`.
+pub spec fn Outbreak.can_follow(self, previous: Movement, movement: Movement) -> Bool {
+  property = @direction.far(previous)
+  stay = @direction.start(movement) - @direction.end(previous)
+  @leads_from(property, movement)
+    and stay >= 0
+    and (@markets.get(property) is not some(days) or stay <= days)
 }

@@ -1,49 +1,77 @@
 // Traces all of an outbreak's cases at once, in rounds that each make the chains one movement
 // longer. It reads a property's movements only when a chain can go on from there.
-import ./exposures { Chain, Exposures, first_score }
+import ./exposures { Chain, Exposures, first_score, is_sound }
 import ./movement { Movement, Name }
 import ./outbreak { Outbreak }
-import ./query { Direction }
+import ./query { Answers, Direction, was_supplied }
 import ./score { Score }
-import ./yard { Yard }
+import ./search { adds_what_was_read, ask }
+import ./yards { Yards }
+
+part outbreak_proof
 
 // `read` returns the movements that have the given property at their near end, in any order. It's
 // called at most once for each property.
 pub fn find_exposures<E>(outbreak: Outbreak, read: fn(Str) -> List<Movement> fails E) -> Exposures {
-  var search = Search { found: Exposures(outbreak) }
-  var round = search.first_round(read)
+  claim if succeeds { identical(result.outbreak, outbreak) }
+
+  // No chain has a movement that wasn't in an answer.
+  claim if succeeds {
+    every movement: Movement {
+      if result.has_used(movement) { was_supplied(result.answers, outbreak.direction, movement) }
+    }
+  }
+
+  // The answers are just what `read` returned.
+  claim if succeeds { adds_what_was_read(Answers(), result.answers) }
+
+  var search = Search { found: Exposures(outbreak), yards: Yards(outbreak) }
+  var round = first_round(edit search.yards, read)
   while not round.is_empty() {
+    invariant identical(search.yards.outbreak, outbreak) and search.is_in_step()
+    invariant search.accepts(round)
+    invariant adds_what_was_read(Answers(), search.yards.answers)
+
     sort_round(outbreak.direction, edit round)
     round = search.next_round(round, read)
   }
 
-  take search.found
+  var found = take search.found
+  found.answers = search.yards.answers
+  found
 }
 
 // Brings each property's chains together, so that its yard is fetched from memory just once. The
 // best go first, which lets the yard turn most of the others away.
 fn sort_round(direction: Direction, edit round: [Chain]) {
+  claim is_permutation(round, old round)
+
   round.sort_by_int(chain => chain.score.case)
   round.sort_by_int(chain => chain.score.day)
   round.sort_by(chain => direction.far(chain.movement)[..])
 }
 
-type Search { found: Exposures, yards: Map<Name, Yard> = Map() }
-
 // Returns every chain of one movement.
-fn Search.first_round<E>(edit self, read: fn(Str) -> List<Movement> fails E) -> List<Chain> {
-  outbreak = copy @found.outbreak
+fn first_round<E>(edit yards: Yards, read: fn(Str) -> List<Movement> fails E) -> List<Chain> {
+  claim if succeeds { yards.comes_after(old yards) and are_first(yards, result) }
+  claim if succeeds { adds_what_was_read(old yards.answers, yards.answers) }
+
+  outbreak = copy yards.outbreak
   var chains = List<Chain>()
   for at, case in outbreak.cases {
-    @open_yard(case.property, read)
-    for movement in @yards[case.property].movements() {
-      if not outbreak.is_in_time(case, movement) { continue }
-      chains.push(Chain { movement, previous: none, score: first_score(outbreak, at, movement) })
-    }
+    invariant yards.comes_after(old yards) and are_first(yards, chains)
+    invariant adds_what_was_read(old yards.answers, yards.answers)
+
+    if not yards.has_read(case.property) { yards.add(case.property, ask(case.property, read)) }
+    chains.append(yards.starts(case).map(movement => {
+      Chain { movement, previous: none, score: first_score(outbreak, at, movement) }
+    }))
   }
 
   chains
 }
+
+type Search { found: Exposures, yards: Yards }
 
 // Records a round's chains. Returns those that have one more movement, and could still matter.
 fn Search.next_round<E>(
@@ -51,8 +79,22 @@ fn Search.next_round<E>(
   round: [Chain],
   read: fn(Str) -> List<Movement> fails E,
 ) -> List<Chain> {
+  proved require @is_in_step() and @accepts(round)
+  claim if succeeds {
+    @is_in_step() and @accepts(result) and @yards.comes_after(old @yards)
+  }
+
+  claim if succeeds { adds_what_was_read(old @yards.answers, @yards.answers) }
+
   var longer = List<Chain>()
-  for chain in round { longer.append(@extend(chain, read)) }
+  for chain in round {
+    invariant @is_in_step() and @yards.comes_after(old @yards)
+    invariant @accepts(round) and @accepts(longer)
+    invariant adds_what_was_read(old @yards.answers, @yards.answers)
+
+    longer.append(@extend(chain, read))
+  }
+
   longer
 }
 
@@ -61,24 +103,19 @@ fn Search.extend<E>(
   chain: Chain,
   read: fn(Str) -> List<Movement> fails E,
 ) -> List<Chain> {
+  proved require @is_in_step() and @can_add(chain)
+  claim if succeeds {
+    @is_in_step() and @accepts(result) and @yards.comes_after(old @yards)
+  }
+
+  claim if succeeds { @found.chains == old @found.chains + [chain] }
+  claim if succeeds { adds_what_was_read(old @yards.answers, @yards.answers) }
+
   at = @found.add(chain)
   if not @found.outbreak.has_room_after(chain.score.steps) { return [] }
 
-  direction = @found.outbreak.direction
-  property = direction.far(chain.movement)
-  @open_yard(property, read)
+  property = @found.outbreak.direction.far(chain.movement)
+  if not @yards.has_read(property) { @yards.add(property, ask(property, read)) }
   score = Score { ..chain.score, steps: chain.score.steps + 1 }
-  taken = @yards[property].send(direction.end(chain.movement), score)
-  taken.map(movement => Chain { movement, previous: at, score })
-}
-
-fn Search.open_yard<E>(edit self, property: Name, read: fn(Str) -> List<Movement> fails E) {
-  if @yards.has(property) { return }
-  Outbreak { direction, markets, window, .. } = @found.outbreak
-  var movements = read(property)
-  movements.retain(movement => {
-    direction.near(movement) == property and movement.arrived_within(window)
-  })
-
-  @yards[property] = Yard(direction, markets.get(property), movements)
+  @yards.send(chain.movement, score).map(movement => Chain { movement, previous: at, score })
 }

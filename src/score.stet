@@ -9,6 +9,11 @@ pub data Score { day: Day, steps: Size, case: Size }
 // The lowest is the chain to show.
 pub fn Score.rank(self) -> (Int, Int, Int) { (@day, @steps, @case) }
 
+// Whether this is what `before` becomes when its chain has one more movement.
+pub spec fn Score.is_next_after(self, before: Score) -> Bool {
+  @day == before.day and @steps == before.steps + 1 and @case == before.case
+}
+
 // Whether a chain is at least as good as `other` in every way, if both go on by the same movements.
 // An earlier chain doesn't beat a shorter one, which may go farther or give the fewest steps.
 pub fn Score.beats(self, other: Score) -> Bool { @steps <= other.steps and @rank() <= other.rank() }

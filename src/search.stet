@@ -47,12 +47,12 @@ pub fn find_contacts<E>(query: Query, read: fn(Str) -> List<Movement> fails E) -
 }
 
 // A claim can't name the calls of a parameter, so `read` is only called from here.
-fn ask<E>(property: Name, read: fn(Str) -> List<Movement> fails E) -> List<Movement> {
+pub fn ask<E>(property: Name, read: fn(Str) -> List<Movement> fails E) -> List<Movement> {
   read(property)
 }
 
 // Whether `after` is `before` with just the answers that `read` has returned since.
-spec fn adds_what_was_read(before: Answers, after: Answers) -> Bool {
+pub spec fn adds_what_was_read(before: Answers, after: Answers) -> Bool {
   (every ask(asked) returned answer { after.get(asked) == answer }) and every property: Name {
     after.get(property) == before.get(property)
       or not before.has(property) and ask(property) returned _

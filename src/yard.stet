@@ -6,32 +6,85 @@ import ./score { Score }
 // The movements that start at one time, and the score of each chain that has gone on by them all.
 data Batch { time: Int, movements: List<Frozen<Movement>>, scores: List<Score> = [] }
 
-// Times are the trace's own, so going backward, a lower one is a later day. Only a market has a
-// `max_stay`.
-pub type Yard { max_stay: Size?, batches: List<Batch> }
+spec fn Batch.has(self, movement: Movement) -> Bool {
+  any held in @movements { held.value == movement }
+}
+
+// Times are the trace's own, so going backward, a lower one is a later day.
+pub type Yard {
+  pub readonly direction: ProofOnly<Direction>,
+  pub readonly max_stay: Size?,  // Only a market has this.
+  batches: List<Batch>,
+}
+  claim are_by_time(@direction, @batches)
+
+spec fn are_by_time(direction: Direction, batches: [Batch]) -> Bool {
+  every j in 0..batches.size {
+    (every held in batches[j].movements { direction.start(held) == batches[j].time })
+      and every i in 0..j { batches[i].time <= batches[j].time }
+  }
+}
+
+pub spec fn Yard.has(self, movement: Movement) -> Bool {
+  any batch in @batches { batch.has(movement) }
+}
+
+// Whether a chain that came at `time` can go on by `movement`.
+pub spec fn Yard.offers(self, movement: Movement, time: Int) -> Bool {
+  stay = @direction.start(movement) - time
+  @has(movement) and stay >= 0 and (@max_stay is not some(days) or stay <= days)
+}
 
 pub fn Yard.new(direction: Direction, max_stay: Size?, take movements: List<Movement>) -> Yard {
+  claim result.direction == direction and result.max_stay == max_stay
+  claim every movement: Movement { result.has(movement) == (old movements).has(movement) }
+
   // References break ties, so the choice among equal chains doesn't depend on how they're stored.
   movements.sort_by(movement => (direction.start(movement), movement.reference[..]))
+  spec sorted = movements
   var batches = List<Batch>()
-  for movement in take movements {
+  for done, movement in take movements {
+    invariant are_by_time(direction, batches)
+    invariant every batch in batches {
+      done > 0 and batch.time <= direction.start(sorted[done - 1])
+    }
+
+    invariant every other: Movement {
+      (any batch in batches { batch.has(other) }) == sorted[..done].has(other)
+    }
+
     time = direction.start(movement)
     if batches.last()?.time != time { batches.push(Batch { time, movements: [] }) }
     batches[batches.size - 1].movements.push(Frozen.of(movement))
   }
 
-  Yard { max_stay, batches }
+  Yard { direction: proof_only(direction), max_stay, batches }
 }
 
 pub fn Yard.movements(self) -> List<Frozen<Movement>> {
+  claim every movement: Movement {
+    (any held in result { held.value == movement }) == @has(movement)
+  }
+
   @batches.flat_map(batch => batch.movements)
 }
 
 // Sends on a chain that came at `time`, and will then have `score`. Returns the movements that it's
 // in time for, apart from those by which better chains have gone.
 pub fn Yard.send(edit self, time: Int, score: Score) -> List<Frozen<Movement>> {
+  claim @direction == old @direction and @max_stay == old @max_stay
+  claim every movement: Movement { @has(movement) == (old self).has(movement) }
+  claim every held in result { (old self).offers(held, time) }
+
   var taken = List<Frozen<Movement>>()
   for at in @batches.partition_point(batch => batch.time < time)..@batches.size {
+    invariant @batches.size == old @batches.size and every i in 0..@batches.size {
+      @batches[i].time == (old @batches)[i].time
+        and @batches[i].movements == (old @batches)[i].movements
+    }
+
+    invariant every held in taken { (old self).offers(held, time) }
+
     edit batch = @batches[at]
     if @max_stay is some(days) and batch.time - time > days { break }
     if not score.is_outdone(batch.scores) {
