@@ -1,6 +1,6 @@
 // The answer to the trace of an outbreak: each property's contact, and a chain that makes it.
 import ./movement { Day, Movement, Name, all_time }
-import ./outbreak { Outbreak }
+import ./outbreak { Case, Outbreak }
 import ./query { Answers }
 import ./score { Score }
 
@@ -26,6 +26,15 @@ pub type Exposures {
       and best.shortest < @chains.size
       and exposes(@outbreak, @chains[best.shown], property)
       and exposes(@outbreak, @chains[best.shortest], property)
+  }
+  claim every chain in @chains {
+    property = @outbreak.direction.far(chain.movement)
+    if exposes(@outbreak, chain, property) {
+      @best.get(property) is some(best)
+        and final_score(@outbreak, @chains[best.shown]).rank()
+          <= final_score(@outbreak, chain).rank()
+        and @chains[best.shortest].score.steps <= chain.score.steps
+    }
   }
 
 // Whether the chain starts at its case or goes on from one of `chains`, and has the right score.
@@ -94,6 +103,19 @@ pub fn Exposures.contact(self, property: Str) -> Contact? {
     fewest_steps: @chains[shortest].score.steps,
     reference: @chains[shown].movement.reference,
   }
+}
+
+// Whether the property's contact is at least as good as `chain` from `case` would make it: no
+// later, then no longer, and then from a case no later by name. Its fewest steps are no more,
+// either.
+pub spec fn Exposures.accounts_for(self, case: Case, chain: [Movement], property: Str) -> Bool {
+  contact = @contact(property) else return false
+  last = chain.last() else return false
+  contact.fewest_steps <= chain.size
+    and (contact.day < last.arrived
+      or contact.day == last.arrived
+        and (contact.steps < chain.size
+          or contact.steps == chain.size and contact.case <= case.property))
 }
 
 // Whether the movement is in any of the chains.

@@ -2,8 +2,8 @@
 // longer. It reads a property's movements only when a chain can go on from there.
 import ./exposures { Chain, Exposures, first_score, is_sound }
 import ./movement { Movement, Name }
-import ./outbreak { Outbreak }
-import ./query { Answers, Direction, was_supplied }
+import ./outbreak { Case, Outbreak }
+import ./query { Answers, Direction, could_be_stored, was_supplied }
 import ./score { Score }
 import ./search { adds_what_was_read, ask }
 import ./yards { Yards }
@@ -14,6 +14,17 @@ part outbreak_proof
 // called at most once for each property.
 pub fn find_exposures<E>(outbreak: Outbreak, read: fn(Str) -> List<Movement> fails E) -> Exposures {
   claim if succeeds { identical(result.outbreak, outbreak) }
+
+  // Whatever allowed chain the store could hold, its property has a contact that's no worse.
+  claim if succeeds {
+    every case: Case, chain: List<Movement>, property: Name {
+      if outbreak.cases.has(case)
+          and outbreak.allows(case, chain, property)
+          and chain.all(link => could_be_stored(result.answers, outbreak.direction, link)) {
+        result.accounts_for(case, chain, property)
+      }
+    }
+  }
 
   // No chain has a movement that wasn't in an answer.
   claim if succeeds {
@@ -29,11 +40,19 @@ pub fn find_exposures<E>(outbreak: Outbreak, read: fn(Str) -> List<Movement> fai
   var round = first_round(edit search.yards, read)
   while not round.is_empty() {
     invariant identical(search.yards.outbreak, outbreak) and search.is_in_step()
-    invariant search.accepts(round)
+    invariant search.accepts(round) and search.lacks_only(round, [])
     invariant adds_what_was_read(Answers(), search.yards.answers)
 
     sort_round(outbreak.direction, edit round)
     round = search.next_round(round, read)
+  }
+
+  prove every case: Case, chain: List<Movement>, property: Name {
+    if search.should_find(case, chain, property) {
+      search.found.accounts_for(case, chain, property)
+    }
+  } by {
+    finds(search, case, chain, property)
   }
 
   var found = take search.found
@@ -54,12 +73,24 @@ fn sort_round(direction: Direction, edit round: [Chain]) {
 // Returns every chain of one movement.
 fn first_round<E>(edit yards: Yards, read: fn(Str) -> List<Movement> fails E) -> List<Chain> {
   claim if succeeds { yards.comes_after(old yards) and are_first(yards, result) }
+  claim if succeeds { has_starts(yards, yards.outbreak.cases.size, result) }
+  claim every movement: Movement, score: Score {
+    if succeeds {
+      yards.has_sent(movement, score) == (old yards).has_sent(movement, score)
+    }
+  }
+
   claim if succeeds { adds_what_was_read(old yards.answers, yards.answers) }
 
   outbreak = copy yards.outbreak
   var chains = List<Chain>()
   for at, case in outbreak.cases {
     invariant yards.comes_after(old yards) and are_first(yards, chains)
+    invariant has_starts(yards, at, chains)
+    invariant every movement: Movement, score: Score {
+      yards.has_sent(movement, score) == (old yards).has_sent(movement, score)
+    }
+
     invariant adds_what_was_read(old yards.answers, yards.answers)
 
     if not yards.has_read(case.property) { yards.add(case.property, ask(case.property, read)) }
@@ -79,7 +110,8 @@ fn Search.next_round<E>(
   round: [Chain],
   read: fn(Str) -> List<Movement> fails E,
 ) -> List<Chain> {
-  proved require @is_in_step() and @accepts(round)
+  proved require @is_in_step() and @accepts(round) and @lacks_only(round, [])
+  claim if succeeds { @lacks_only(result, []) }
   claim if succeeds {
     @is_in_step() and @accepts(result) and @yards.comes_after(old @yards)
   }
@@ -87,9 +119,9 @@ fn Search.next_round<E>(
   claim if succeeds { adds_what_was_read(old @yards.answers, @yards.answers) }
 
   var longer = List<Chain>()
-  for chain in round {
+  for done, chain in round {
     invariant @is_in_step() and @yards.comes_after(old @yards)
-    invariant @accepts(round) and @accepts(longer)
+    invariant @accepts(round) and @accepts(longer) and @lacks_only(round[done..], longer)
     invariant adds_what_was_read(old @yards.answers, @yards.answers)
 
     longer.append(@extend(chain, read))
@@ -109,6 +141,12 @@ fn Search.extend<E>(
   }
 
   claim if succeeds { @found.chains == old @found.chains + [chain] }
+  claim every movement: Movement, score: Score {
+    if succeeds and is_due(@yards, movement, score) {
+      is_due(old @yards, movement, score) or includes(result, movement, score)
+    }
+  }
+
   claim if succeeds { adds_what_was_read(old @yards.answers, @yards.answers) }
 
   at = @found.add(chain)

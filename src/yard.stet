@@ -17,11 +17,21 @@ pub type Yard {
   batches: List<Batch>,
 }
   claim are_by_time(@direction, @batches)
+  claim if @max_stay is none { have_waited(@batches) }
 
 spec fn are_by_time(direction: Direction, batches: [Batch]) -> Bool {
   every j in 0..batches.size {
     (every held in batches[j].movements { direction.start(held) == batches[j].time })
       and every i in 0..j { batches[i].time <= batches[j].time }
+  }
+}
+
+// Whether what has gone by each batch is covered in every later one.
+spec fn have_waited(batches: [Batch]) -> Bool {
+  every j in 0..batches.size {
+    every i in 0..j {
+      every score in batches[i].scores { score.is_covered(batches[j].scores) }
+    }
   }
 }
 
@@ -35,9 +45,27 @@ pub spec fn Yard.offers(self, movement: Movement, time: Int) -> Bool {
   @has(movement) and stay >= 0 and (@max_stay is not some(days) or stay <= days)
 }
 
+// Whether a chain with this score has gone by the movement.
+pub spec fn Yard.has_sent(self, movement: Movement, score: Score) -> Bool {
+  has_sent(@batches, movement, score)
+}
+
+spec fn has_sent(batches: [Batch], movement: Movement, score: Score) -> Bool {
+  any batch in batches { batch.has(movement) and batch.scores.has(score) }
+}
+
+// Whether a chain that's as good as `score`, and isn't from the case `excluded`, has gone by the
+// movement.
+pub spec fn Yard.has_rival(self, movement: Movement, score: Score, excluded: Int) -> Bool {
+  any rival: Score {
+    @has_sent(movement, rival) and rival.case != excluded and rival.beats(score)
+  }
+}
+
 pub fn Yard.new(direction: Direction, max_stay: Size?, take movements: List<Movement>) -> Yard {
   claim result.direction == direction and result.max_stay == max_stay
   claim every movement: Movement { result.has(movement) == (old movements).has(movement) }
+  claim every movement: Movement, score: Score { not result.has_sent(movement, score) }
 
   // References break ties, so the choice among equal chains doesn't depend on how they're stored.
   movements.sort_by(movement => (direction.start(movement), movement.reference[..]))
@@ -45,6 +73,7 @@ pub fn Yard.new(direction: Direction, max_stay: Size?, take movements: List<Move
   var batches = List<Batch>()
   for done, movement in take movements {
     invariant are_by_time(direction, batches)
+    invariant every batch in batches { batch.scores.is_empty() }
     invariant every batch in batches {
       done > 0 and batch.time <= direction.start(sorted[done - 1])
     }
@@ -75,15 +104,47 @@ pub fn Yard.send(edit self, time: Int, score: Score) -> List<Frozen<Movement>> {
   claim @direction == old @direction and @max_stay == old @max_stay
   claim every movement: Movement { @has(movement) == (old self).has(movement) }
   claim every held in result { (old self).offers(held, time) }
+  claim every movement: Movement, sent: Score {
+    @has_sent(movement, sent)
+      == ((old self).has_sent(movement, sent)
+        or sent == score and any held in result { held.value == movement })
+  }
+
+  // By each movement that it's in time for, either it has gone or one that's as good has.
+  claim every movement: Movement, excluded: Int {
+    if (old self).offers(movement, time) and excluded != score.case {
+      @has_rival(movement, score, excluded)
+    }
+  } by {
+    if @batches.first_where(batch => batch.has(movement)) is some(batch) {
+      prove score.is_beaten(batch.scores, excluded)
+      if batch.scores.first_where(rival => rival.case != excluded and rival.beats(score))
+          is some(rival) {
+        prove @has_sent(movement, rival)
+      }
+    }
+  }
 
   var taken = List<Frozen<Movement>>()
-  for at in @batches.partition_point(batch => batch.time < time)..@batches.size {
+  first = @batches.partition_point(batch => batch.time < time)
+  for at in first..@batches.size {
     invariant @batches.size == old @batches.size and every i in 0..@batches.size {
       @batches[i].time == (old @batches)[i].time
         and @batches[i].movements == (old @batches)[i].movements
     }
 
+    invariant every i in 0..@batches.size {
+      @batches[i].scores == (old @batches)[i].scores
+        or first <= i < at and @batches[i].scores == (old @batches)[i].scores + [score]
+    }
+
+    invariant every i in first..at { score.is_covered(@batches[i].scores) }
     invariant every held in taken { (old self).offers(held, time) }
+    invariant every movement: Movement, sent: Score {
+      has_sent(@batches, movement, sent)
+        == (has_sent(old @batches, movement, sent)
+          or sent == score and any held in taken { held.value == movement })
+    }
 
     edit batch = @batches[at]
     if @max_stay is some(days) and batch.time - time > days { break }
@@ -92,6 +153,12 @@ pub fn Yard.send(edit self, time: Int, score: Score) -> List<Frozen<Movement>> {
       taken.extend(batch.movements)
     } else if @max_stay is none {
       break  // The better chains could wait here for every later batch too.
+    }
+  }
+
+  prove every i in first..@batches.size {
+    if @max_stay is not some(days) or @batches[i].time - time <= days {
+      score.is_covered(@batches[i].scores)
     }
   }
 

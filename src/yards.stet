@@ -25,6 +25,34 @@ pub spec fn Yards.was_given(self, movement: Movement) -> Bool {
   was_supplied(@answers, @outbreak.direction, movement)
 }
 
+pub spec fn Yards.counts(self, movement: Movement) -> Bool {
+  could_be_stored(@answers, @outbreak.direction, movement)
+}
+
+// Whether a chain with this score has gone by the movement.
+pub spec fn Yards.has_sent(self, movement: Movement, score: Score) -> Bool {
+  @by_name.get(@outbreak.direction.near(movement)) is some(yard) and yard.has_sent(movement, score)
+}
+
+// Whether a chain that's as good as `score` has gone by every movement that can follow `previous`,
+// whichever other case it mustn't be from.
+pub spec fn Yards.has_passed(self, previous: Movement, score: Score) -> Bool {
+  opaque
+  every movement: Movement, excluded: Int {
+    if @counts(movement) and @outbreak.can_follow(previous, movement) and excluded != score.case {
+      any rival: Score {
+        @has_sent(movement, rival) and rival.case != excluded and rival.beats(score)
+      }
+    }
+  }
+}
+
+pub spec fn Yards.keeps_passed(self, before: Yards) -> Bool {
+  every previous: Movement, score: Score {
+    if before.has_passed(previous, score) { @has_passed(previous, score) }
+  }
+}
+
 // Whether nothing that was read by `before` has been lost or changed.
 pub spec fn Yards.comes_after(self, before: Yards) -> Bool {
   identical(@outbreak, before.outbreak) and every property: Name {
@@ -40,6 +68,11 @@ pub fn Yards.add(edit self, property: Name, take movements: List<Movement>) {
   proved require not @has_read(property)
   claim @has_read(property) and @comes_after(old self)
   claim @answers == (old @answers).with_entry(property, old movements)
+  claim every movement: Movement, score: Score {
+    @has_sent(movement, score) == (old self).has_sent(movement, score)
+  }
+
+  claim @keeps_passed(old self)
 
   @answers = proof_only(@answers.with_entry(property, movements))
   movements.retain(movement => @outbreak.leads_from(property, movement))
@@ -62,6 +95,12 @@ pub fn Yards.send(edit self, previous: Movement, score: Score) -> List<Frozen<Mo
   proved require @has_read(@outbreak.direction.far(previous))
   claim identical(@outbreak, old @outbreak) and identical(@answers, old @answers)
   claim every held in result { @outbreak.can_follow(previous, held) and @was_given(held) }
+  claim @has_passed(previous, score) and @keeps_passed(old self)
+  claim every movement: Movement, sent: Score {
+    @has_sent(movement, sent)
+      == ((old self).has_sent(movement, sent)
+        or sent == score and any held in result { held.value == movement })
+  }
 
   direction = @outbreak.direction
   @by_name[direction.far(previous)].send(direction.end(previous), score)
