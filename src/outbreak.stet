@@ -1,6 +1,6 @@
 // What the trace of an outbreak asks.
 import ./movement { Movement, Name, Span, all_time }
-import ./query { Direction, Query }
+import ./query { Direction, Query, is_chain }
 
 // An infected property. A chain has to leave it within `dates`, or going backward, arrive there.
 pub data Case { property: Name, dates: Span }
@@ -31,6 +31,8 @@ pub fn Outbreak.new(
   window: Span,
   max_steps: StepLimit?,
 ) -> Outbreak {
+  claim result.direction == direction and result.window == window and result.max_steps == max_steps
+  claim identical(result.markets, old markets)
   claim every case: Case {
     result.cases.has(case) == (dates.get(case.property) == case.dates)
   }
@@ -56,9 +58,49 @@ pub spec fn Outbreak.allows(self, case: Case, chain: [Movement], property: Str) 
     }
 }
 
+// One undated case, with no markets or step limit, allows just the chains that a trace follows.
+pub proof fn one_case_is_a_trace(
+  asked: Outbreak,
+  farm: Name,
+  chain: List<Movement>,
+  property: Name,
+) {
+  require asked.markets.is_empty() and asked.max_steps is none
+
+  spec query = Query { direction: asked.direction, farm, window: asked.window }
+  claim asked.allows(Case { property: farm, dates: all_time }, chain, property)
+    == (property != farm and query.is_contact(chain, property))
+}
+
+// No market, step limit or other case can hide stock that went straight from a case, or to one.
+pub proof fn direct_contacts_count(asked: Outbreak, case: Case, direct: Movement) {
+  require direct.sender != direct.receiver and direct.arrived_within(asked.window)
+  require case.dates.covers(direct.span())
+  claim if asked.direction is :forward and direct.sender == case.property {
+    asked.allows(case, [direct], direct.receiver)
+  }
+
+  claim if asked.direction is :backward and direct.receiver == case.property {
+    asked.allows(case, [direct], direct.sender)
+  }
+}
+
 // Returns the part of the window in which a chain's movements can arrive. Going forward, none is
 // before the first of the cases' dates, and going backward, none is after the last.
 pub fn Outbreak.reach(self) -> Span {
+  claim every case: Case, chain: List<Movement>, property: Name {
+    if @cases.has(case) and @allows(case, chain, property) {
+      every i in 0..chain.size { result.first <= chain[i].arrived <= result.last }
+    }
+  } by {
+    prove every i in 0..chain.size {
+      chain[0].departed <= chain[i].arrived <= chain[chain.size - 1].arrived
+    } by {
+      is_in_order(chain, 0, i)
+      is_in_order(chain, i, chain.size - 1)
+    }
+  }
+
   var first = @window.last, last = @window.first
   for case in @cases {
     first = min(first, case.dates.first)
@@ -69,6 +111,14 @@ pub fn Outbreak.reach(self) -> Span {
     :forward => Span { first: max(first, @window.first), last: @window.last }
     :backward => Span { first: @window.first, last: min(last, @window.last) }
   }
+}
+
+proof fn is_in_order(chain: [Movement], earlier: Int, later: Int) {
+  require is_chain(chain) and 0 <= earlier <= later < chain.size
+  claim chain[earlier].arrived <= chain[later].arrived
+  decreases later
+
+  if earlier < later { is_in_order(chain, earlier, later - 1) }
 }
 
 // Whether a movement at the case is within the case's dates.

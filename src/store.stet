@@ -17,6 +17,7 @@ import ./segment { Segment }
 import ./summary { Summary }
 import ./view { Images, View }
 import ./withdrawals { Withdrawals }
+import ./yards
 
 pub type Refusal =
   | no_store
@@ -195,11 +196,46 @@ fn trace_in(adjacency: View, query: Query) -> Contacts {
 }
 
 pub fn Store.trace_outbreak(self, asked: Outbreak) -> Exposures {
-  reach = asked.reach()
-  adjacency = @adjacency(asked.direction, reach)
-  found = outbreak_search.find_exposures(asked, property => adjacency.find([property], reach))
+  // The result is a search of the log, and of every segment that has days within reach.
+  claim if succeeds {
+    last outbreak_in(_, searched) returned found
+      and identical(searched, asked)
+      and identical(found, result)
+  }
+
+  claim before outbreak_in(adjacency, _) {
+    adjacency.is_of(@folder, @manifest.segments_within(asked.reach()), @logged)
+  }
+
+  found = outbreak_in(@adjacency(asked.direction, asked.reach()), asked)
   @check_known(found.idle_cases())
   found
+}
+
+fn outbreak_in(adjacency: View, asked: Outbreak) -> Exposures {
+  proved require (adjacency.order, asked.direction) is (:sender, :forward) | (:receiver, :backward)
+  claim never uses files except [files.read]
+  claim if succeeds {
+    last outbreak_search.find_exposures(searched) returned found
+      and identical(searched, asked)
+      and identical(found, result)
+  }
+
+  // Each answer has all of the property's movements that arrived within reach, and none that was
+  // withdrawn.
+  claim before yards.Yards.add(_, property, answer) {
+    every images: Images, movement: Movement {
+      if adjacency.reads_from(images) {
+        answer.has(movement)
+          == (adjacency.is_live(images, movement)
+            and asked.direction.near(movement) == property
+            and movement.arrived_within(asked.reach()))
+      }
+    }
+  }
+
+  reach = asked.reach()
+  outbreak_search.find_exposures(asked, property => adjacency.find([property], reach))
 }
 
 // Refuses a name that no movement has, so that a typing mistake can't look like a farm that has had
