@@ -96,6 +96,7 @@ pub fn Outbreak.reach(self) -> Span {
     prove every i in 0..chain.size {
       chain[0].departed <= chain[i].arrived <= chain[chain.size - 1].arrived
     } by {
+      // A movement arrives no sooner than the chain's first, and no later than its last.
       is_in_order(chain, 0, i)
       is_in_order(chain, i, chain.size - 1)
     }

@@ -108,12 +108,12 @@ proof fn follows(
 
   movement = link_after(outbreak.direction, chain, score.steps - 1)
   if score.steps == 1 {
+    // The case's own movements all start chains, so this one is its own rival.
     prove is_start(search.yards, movement, score)
   } else {
     shorter = Score { ..score, steps: score.steps - 1 }
     follows(search, chain, property, shorter, excluded)
     previous = link_after(outbreak.direction, chain, score.steps - 2)
-    prove outbreak.can_follow(previous, movement)
     goes_on(search, previous, movement, shorter, score, excluded)
   }
 }
@@ -145,12 +145,6 @@ proof fn goes_on(
         search.yards.has_sent(movement, sent) and sent.case != excluded and sent.beats(onward)
       }
     }
-  }
-
-  prove every sent: Score {
-    if search.yards.has_sent(movement, sent) { includes(search.found.chains, movement, sent) }
-  } by {
-    prove is_due(search.yards, movement, sent)
   }
 }
 

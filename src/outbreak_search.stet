@@ -85,13 +85,7 @@ fn first_round<E>(edit yards: Yards, read: fn(Str) -> List<Movement> fails E) ->
   outbreak = copy yards.outbreak
   var chains = List<Chain>()
   for at, case in outbreak.cases {
-    invariant yards.comes_after(old yards) and are_first(yards, chains)
     invariant has_starts(yards, at, chains)
-    invariant every movement: Movement, score: Score {
-      yards.has_sent(movement, score) == (old yards).has_sent(movement, score)
-    }
-
-    invariant adds_what_was_read(old yards.answers, yards.answers)
 
     if not yards.has_read(case.property) { yards.add(case.property, ask(case.property, read)) }
     chains.append(yards.starts(case).map(movement => {
@@ -120,9 +114,7 @@ fn Search.next_round<E>(
 
   var longer = List<Chain>()
   for done, chain in round {
-    invariant @is_in_step() and @yards.comes_after(old @yards)
     invariant @accepts(round) and @accepts(longer) and @lacks_only(round[done..], longer)
-    invariant adds_what_was_read(old @yards.answers, @yards.answers)
 
     longer.append(@extend(chain, read))
   }

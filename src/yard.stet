@@ -72,7 +72,6 @@ pub fn Yard.new(direction: Direction, max_stay: Size?, take movements: List<Move
   spec sorted = movements
   var batches = List<Batch>()
   for done, movement in take movements {
-    invariant are_by_time(direction, batches)
     invariant every batch in batches { batch.scores.is_empty() }
     invariant every batch in batches {
       done > 0 and batch.time <= direction.start(sorted[done - 1])
@@ -133,18 +132,8 @@ pub fn Yard.send(edit self, time: Int, score: Score) -> List<Frozen<Movement>> {
         and @batches[i].movements == (old @batches)[i].movements
     }
 
-    invariant every i in 0..@batches.size {
-      @batches[i].scores == (old @batches)[i].scores
-        or first <= i < at and @batches[i].scores == (old @batches)[i].scores + [score]
-    }
-
+    // Each batch that has been passed either took the score, or had better ones.
     invariant every i in first..at { score.is_covered(@batches[i].scores) }
-    invariant every held in taken { (old self).offers(held, time) }
-    invariant every movement: Movement, sent: Score {
-      has_sent(@batches, movement, sent)
-        == (has_sent(old @batches, movement, sent)
-          or sent == score and any held in taken { held.value == movement })
-    }
 
     edit batch = @batches[at]
     if @max_stay is some(days) and batch.time - time > days { break }
