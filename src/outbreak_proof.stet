@@ -150,6 +150,7 @@ proof fn goes_on(
 
 // A finished search accounts for every allowed chain.
 proof fn finds(search: Search, case: Case, chain: List<Movement>, property: Name) {
+  require chain.size <= Size.largest()
   require search.is_in_step() and search.lacks_only([], [])
   require search.should_find(case, chain, property)
   claim search.found.accounts_for(case, chain, property)
