@@ -48,12 +48,84 @@ a chain with no warning. So use registered property codes as the names.
 | `seal` | Moves the log into a new segment of sealed files |
 | `merge` | Merges the segments into one, and drops withdrawn movements from its files |
 | `forward FARM`, `backward FARM` | Lists each contact's earliest day, with a chain. `--since DATE` and `--until DATE` limit the days of arrival, and `--brief` leaves out the chains |
+| `outbreak forward CASES`, `outbreak backward CASES` | Traces all the properties in a CSV file at once, [as below](#tracing-an-outbreak). `-` is standard input. It takes those options too, and `--markets FILE`, `--steps N` and `--csv` |
 | `list` | Prints the movements as CSV, `--by sender`, `receiver` or `reference` |
 | `status`, `verify` | Lists the segments with their dates, or checks every file |
 
 It exits with 1 if it refuses the request, 2 for a wrong command line, and 3 if a file is damaged or
 can't be read or written. Several commands can use a store at once. Changes take turns. A command
 that only reads answers as of one moment, and only makes them wait if it has had to start again.
+
+## Tracing an outbreak
+Ash was infectious from 3 to 6 January, and Fir has been since the 7th. Mart is a saleyard, where
+stock stays for one night at most.
+
+```console
+$ cat week.csv
+reference,sender,receiver,departed,arrived
+M1,Ash,Mart,2027-01-04,
+M2,Mart,Birch,2027-01-05,
+M3,Mart,Cedar,2027-01-08,
+M4,Birch,Gum,2027-01-06,
+M5,Ash,Gum,2027-01-06,2027-01-09
+M6,Gum,Fir,2027-01-07,
+M7,Ash,Elm,2027-01-02,
+$ cat cases.csv
+property,since,until
+Ash,2027-01-03,2027-01-06
+Fir,2027-01-07,
+$ cat markets.csv
+property,days
+Mart,1
+$ movegraph sales init
+$ movegraph sales import week.csv
+added 7 movements
+$ movegraph sales outbreak forward cases.csv --markets markets.csv --csv
+date,property,case,steps,fewest_steps,reference
+2027-01-04,Mart,Ash,1,1,M1
+2027-01-05,Birch,Ash,2,2,M2
+2027-01-06,Gum,Ash,3,1,M4
+2027-01-07,Fir,Ash,4,4,M6
+```
+
+Elm isn't listed, because M7 left before Ash's dates. Nor is Cedar, because Ash's stock had gone
+from Mart by the time M3 left. Fir is listed though it's a case, since Ash's chain reaches it, and
+that links the two. Gum's earliest chain has three movements, but its `fewest_steps` shows that it's
+a direct contact too. `--steps 1` lists just those, and without `--csv` each comes with its chain.
+
+```console
+$ movegraph sales outbreak forward cases.csv --markets markets.csv --steps 1
+2027-01-04 Mart
+  M1: Ash -> Mart, left 2027-01-04, arrived 2027-01-04
+2027-01-09 Gum
+  M5: Ash -> Gum, left 2027-01-06, arrived 2027-01-09
+```
+
+To look for the source, go backward. Each date is then the day that the chain arrived at its case.
+
+```console
+$ movegraph sales outbreak backward cases.csv --markets markets.csv --csv
+date,property,case,steps,fewest_steps,reference
+2027-01-07,Ash,Fir,4,4,M1
+2027-01-07,Birch,Fir,2,2,M4
+2027-01-07,Gum,Fir,1,1,M6
+2027-01-07,Mart,Fir,3,3,M2
+```
+
+- **Cases.** A forward chain has to **leave** its case within that case's dates, and a backward one
+  has to **arrive** there within them. They include both ends, and an empty one sets no limit. They
+  limit no other movement, so use `--since` and `--until` for that. A chain may pass through any
+  property more than once, even its own case, but a case is never its own contact.
+- **Markets.** A chain only passes through a market if it leaves at most `days` after it arrived, so
+  0 means the same day. Each arrival counts afresh, and there's no limit at a chain's two ends. A
+  market that no movement names is ignored, so check their spelling.
+- **The answer** has each property once, at its earliest date. Of equally early chains it shows one
+  with the fewest movements, and then one whose case is first by name. `case` and `steps` are that
+  chain's, and `reference` is its movement at the listed property's end. `fewest_steps` is the
+  fewest in any allowed chain, however late.
+- **Refusals.** Columns are found by their headings, as in an import. It refuses a missing column, a
+  bad name, date or number, a `since` after its `until`, a property twice in one file, no case at
+  all, and a case that no movement names.
 
 ## Withdrawals and corrections
 To correct a movement, withdraw it, and then add or import the right one under the same reference.
@@ -100,6 +172,11 @@ With five million movements among 200,000 properties (650 MB), a trace of the la
 is held in memory, so all five million in one file took 15 s and 1.7 GB, and importing them again
 took 2.5 GB. It also loads all the withdrawals, which took 0.4 s and 190 MB for a million of them.
 
+In a store of that size, an outbreak of a hundred cases over four weeks took under 0.5 s. Its time
+goes by the movements that it reaches, so **give a backward one `--since`.** Without that it went
+back through all five years, in 34 s and 2.7 GB, or 60 s and 4 GB if the cases had no dates. With
+two million movements inside the four weeks, it took 7 s forward, and 12 s and 1 GB backward.
+
 ## What's proved, and what isn't
 The proofs are about commands that finish. That they do finish, and accept what's valid, is tested.
 
@@ -111,10 +188,25 @@ The proofs are about commands that finish. That they do finish, and accept what'
   contact earlier than the one that's reported, however early it left. The trace asks for every
   property's movements that could matter.
 
+**Proved of an outbreak,** forward or backward:
+- Each chain that's shown is allowed by the cases, markets, dates and step limit, and is made of
+  movements that the store supplied. It has the date, case, steps and reference that are reported.
+  Some such chain has the fewest steps that are reported.
+- No allowed chain of the movements that the store supplies reaches a property that isn't listed, is
+  earlier than the one that's shown, wins a tie with it, or has fewer than the fewest steps.
+- It asks for every day on which a movement of an allowed chain could arrive.
+- A direct movement within a case's dates and the trace's is allowed, whatever the markets and the
+  step limit.
+- One undated case, with no markets or step limit, allows just the chains that `forward` or
+  `backward` follows, and so gives the same dates.
+
+Reading the cases and markets, refusing bad ones, and the order of the list are only tested.
+
 **Proved of what the store supplies:**
-- For each property, a trace is given just its movements that arrived within the dates, from the log
-  and the sealed files, without any that are masked. So no block that's skipped has one that's
-  wanted. A segment is only skipped if its dates in the manifest are outside the trace's.
+- For each property, a trace or an outbreak is given just its movements that arrived on the days it
+  asks for, from the log and the sealed files, without any that are masked. So no block that's
+  skipped has one that's wanted. A segment is only skipped if its dates in the manifest are outside
+  those days.
 - Reading through a set of segments, as `list` and `merge` do, gives every movement that isn't
   masked, and none that is.
 - A withdrawal masks each sealed movement that it names and no other, and undoes no earlier mask.
@@ -155,8 +247,8 @@ Tests set off each of those checks, and `verify`'s checks of order, indexes, con
 
 **Only tested:** that a movement which was added is saved and read back as it was, through the log
 and any mix of seals and merges; that a withdrawal from the log lasts; that a reference names one
-movement; that `list` is sorted and has no repeats; which of several equally early chains is shown,
-and that a farm isn't its own contact; that a change is made whole or not at all through kills,
-power cuts and failing disks; commands running at once, and that readers don't hold up a change;
-that a refusal still holds after a power cut; that damage gives an error and never a wrong answer;
-restoring a backup; and reading the input and printing the answers.
+movement; that `list` is sorted and has no repeats; which of several equally early chains a trace
+shows, and that its farm isn't its own contact; that a change is made whole or not at all through
+kills, power cuts and failing disks; commands running at once, and that readers don't hold up a
+change; that a refusal still holds after a power cut; that damage gives an error and never a wrong
+answer; restoring a backup; and reading the input and printing the answers.
