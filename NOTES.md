@@ -14,7 +14,7 @@ None.
 6. A damaged file gives an error, and never a wrong answer.
 7. What a change says about the store, even in a refusal, still holds after a power cut.
 8. Once a file has been imported, importing it again changes nothing, whatever has since been
-   withdrawn, corrected, sealed or merged.
+   withdrawn, corrected, renamed, sealed or merged.
 9. An outbreak lists exactly the properties that allowed chains reach, each with its earliest date,
    its fewest steps and an allowed chain. A chain is allowed if it keeps rule 1, arrives within the
    dates throughout, leaves its case (or going backward, arrives there) within that case's dates,
@@ -22,6 +22,9 @@ None.
    `--steps`, and doesn't have its own case at the other end.
 10. An outbreak of one undated case, with no markets or step limit, gives the same properties and
     dates as `forward` or `backward`.
+11. A rename adds no movement and loses none, and changes nothing in one but that name.
+12. After a rename, traces and outbreaks give the same properties and dates as if those movements
+    had been entered under the new name.
 
 ## Other rules
 - Stock may leave a property on the day that it arrived.
@@ -48,15 +51,23 @@ None.
   `import` again. A different movement with a reference that's in use is refused.
 - An import counts rows, so a withdrawn row that's in a file twice counts as two withdrawn
   movements.
-- If the file of withdrawn movements is damaged or missing, `import`, `withdraw` and `verify` fail.
-  The other commands don't read it.
+- If the file of withdrawn movements is damaged or missing, `import`, `withdraw`, `rename` and
+  `verify` fail. The other commands don't read it.
 - A withdrawal that names an unknown or already withdrawn reference withdraws nothing.
+- A rename withdraws each movement as it was spelt, and adds it with the new name, as a correction
+  by hand does. So `import`, `status` and `merge` count the old spellings as withdrawn movements.
+- A rename leaves alone the movements that were withdrawn before it. They aren't counted, can't
+  cause a refusal, and are still remembered under the old name only.
+- A rename goes ahead even if it makes a movement the same as one that was once withdrawn, as
+  renaming back always does.
+- Renaming a property to itself is refused as that, whether or not a movement names it.
 - Each change begins by removing the logs and sealed files that an interrupted one left. If a file
   can't be removed, it says so and goes on.
 - A change that fails on a disk error, or can't print its result, may still have been made, but only
   as a whole.
-- An `add` or `import` of something new seals the log if it would have over 10,000 entries. A seal
-  that would leave more than 16 segments merges some of the newest. `merge` leaves the log alone.
+- A `rename`, or an `add` or `import` of something new, seals the log if it would have over 10,000
+  entries. A seal that would leave more than 16 segments merges some of the newest. `merge` leaves
+  the log alone.
 - If a seal or a merge removes a file that a reading command has yet to open, that command starts
   again, and changes do wait for its second try.
 - `verify` also counts it as damage if a sealed file is out of order, if its index misstates a
