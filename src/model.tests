@@ -1,5 +1,5 @@
-// A slow and obvious model of tracing and importing, written from the spec, and small worlds to try
-// it on.
+// A slow and obvious model of tracing, importing and renaming, written from the spec, and small
+// worlds to try it on.
 import random
 import ./movement { Day, Movement, Name, Span }
 
@@ -55,6 +55,19 @@ pub fn is_journey(chain: [Movement], source: Str, target: Str, day: Day) -> Bool
   }
 
   first.sender == source and last.receiver == target and last.arrived == day
+}
+
+// Returns the movements as if they'd been entered under the new name, or none if that's refused.
+pub fn respelt(movements: [Movement], old_name: Name, new_name: Name) -> List<Movement>? {
+  var after = copy movements
+  for edit movement in after {
+    ends = [movement.sender, movement.receiver]
+    if ends.has(old_name) and ends.has(new_name) { return none }
+    if movement.sender == old_name { movement.sender = new_name }
+    if movement.receiver == old_name { movement.receiver = new_name }
+  }
+
+  if after == movements { none } else { after }
 }
 
 // What a store should hold, and every movement that has ever been withdrawn from it.

@@ -51,6 +51,19 @@ pub fn Movement.arrived_within(self, window: Span) -> Bool {
   window.first <= @arrived <= window.last
 }
 
+// Whether the movement goes from either property to the other.
+pub fn Movement.is_between(self, one: Str, other: Str) -> Bool {
+  @sender == one and @receiver == other or @sender == other and @receiver == one
+}
+
+pub fn Movement.renamed(self, old_name: Name, new_name: Name) -> Movement {
+  Movement {
+    ..self,
+    sender: if @sender == old_name { new_name } else { @sender },
+    receiver: if @receiver == old_name { new_name } else { @receiver },
+  }
+}
+
 pub fn date_of(day: Day) -> time.Date { time.Date.from_day_number(day) }
 
 // The days from `first` to `last`, including both.

@@ -25,6 +25,8 @@ pub type Refusal =
   | reference_in_use(Name)
   | unknown_reference(Name)
   | unknown_property(Name)
+  | same_name
+  | movement_between(reference: Name)
 
 pub fn Refusal.message(self) -> Text {
   match self {
@@ -33,6 +35,8 @@ pub fn Refusal.message(self) -> Text {
     :reference_in_use(reference) => "two different movements have the reference {reference}"
     :unknown_reference(reference) => "no movement has the reference {reference}"
     :unknown_property(name) => "no movement is from or to {name}"
+    :same_name => "the old and new names are the same"
+    :movement_between(reference) => "the movement {reference} runs between those two properties"
   }
 }
 
@@ -446,6 +450,29 @@ spec fn only_masks(before: Segment, after: Segment, references: Set<Name>) -> Bo
     and every reference in after.withdrawn {
       before.withdrawn.has(reference) or references.has(reference)
     }
+}
+
+// Puts `new_name` in place of `old_name` in every movement, and returns how many that changed.
+//
+// It withdraws them as they were spelt, so that importing their file again can't bring them back.
+pub fn Store.rename(edit self, old_name: Name, new_name: Name) -> Size {
+  if old_name == new_name { fail Refusal.same_name }
+
+  misspelt = @movements_at(:sender, old_name) + @movements_at(:receiver, old_name)
+  if misspelt.is_empty() { fail Refusal.unknown_property(old_name) }
+
+  between = misspelt.filter(movement => movement.is_between(old_name, new_name))
+  if between.min_by(movement => movement.reference[..]) is some(first) {
+    fail Refusal.movement_between(first.reference)
+  }
+
+  @withdraw(Set.of(misspelt.map(movement => movement.reference)))
+  @add(misspelt.map(movement => movement.renamed(old_name, new_name)))
+}
+
+// Returns the movements, of any date, that have the property at this end.
+fn Store.movements_at(self, end: Order, property: Str) -> List<Movement> {
+  @view(end).find([property], all_time)
 }
 
 // Moves the logged movements into a new segment, and returns how many there were.

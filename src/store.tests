@@ -19,6 +19,10 @@ fn change_db<T: Owned, E>(make: fn(edit Store) -> T fails E) -> T {
   })
 }
 
+fn rename_in_db(old_name: Name, new_name: Name) -> Size {
+  change_db((edit opened) => opened.rename(old_name, new_name))
+}
+
 fn listed(view: View) -> List<Movement> {
   var movements = List<Movement>()
   view.each(movement => movements.push(movement))
@@ -28,7 +32,7 @@ fn listed(view: View) -> List<Movement> {
 type Ticket = Int where 0 <= it <= 11
 type Batch = List<(Ticket, Trip)> where it.size <= 4
 type Tickets = Set<Ticket> where 1 <= it.size <= 3
-type Step = add(Batch) | withdraw(Tickets) | seal | merge
+type Step = add(Batch) | withdraw(Tickets) | rename(Farm, Farm) | seal | merge
 type Steps = List<Step> where it.size <= 16
 
 fn movements_of(batch: Batch) -> List<Movement> {
@@ -39,6 +43,14 @@ fn references_of(tickets: Tickets) -> Set<Name> {
   var references = Set<Name>()
   for ticket in tickets { references.add("W{ticket}") }
   references
+}
+
+// Leaves out what an interrupted change left, since even a refused one clears that away.
+fn files_in_use() -> Map<Text, List<u8>> {
+  current = open("db").manifest
+  var files = copy Fs.files
+  files.retain((path, _) => not current.is_unused(path.trim_prefix("db/")))
+  files
 }
 
 // Takes a step in the store, and in a plain list of the movements that it should hold.
@@ -62,6 +74,17 @@ fn take_step(step: Step, edit expected: List<Movement>) {
         expected.retain(movement => not references.has(movement.reference))
       } else {
         expect change_db((edit opened) => opened.withdraw(references)) fails :unknown_reference(_)
+      }
+    }
+    :rename(from, to) => {
+      if model.respelt(expected, from.name, to.name) is some(after) {
+        changed = after.count(movement => not expected.has(movement))
+        expect rename_in_db(from.name, to.name) == changed
+        expected = after
+      } else {
+        before = files_in_use()
+        expect rename_in_db(from.name, to.name) fails Refusal(_)
+        expect files_in_use() == before
       }
     }
     :seal => _ = change_db((edit opened) => opened.seal())
@@ -173,15 +196,25 @@ test "importing any earlier file again leaves every byte as it was" (seed: u32) 
 // Generated steps seldom withdraw a movement that's there, so this chooses from the ones that are.
 fn busy_step(edit rng: random.Rng, stored: [Movement]) -> Step {
   (live, free) = (tickets_in(stored, true), tickets_in(stored, false))
-  match rng.below(8) {
+  renames = valid_renames(stored)
+  match rng.below(10) {
     0 => :seal
     1 => :merge
     2..=4 if not live.is_empty() => :withdraw(Set.of([pick(edit rng, live), pick(edit rng, live)]))
+    5 | 6 if not renames.is_empty() => renames[rng.below(renames.size)]
     else => :add(
       Set.of(List.filled_by(min(free.size, 3), _ => pick(edit rng, free)))
         .map(ticket => (ticket, Trip.random(edit rng)))
     )
   }
+}
+
+fn valid_renames(stored: [Movement]) -> List<Step> {
+  Farm.all.flat_map(from => {
+    Farm.all
+      .filter(to => model.respelt(stored, from.name, to.name) is not none)
+      .map(to => Step.rename(from, to))
+  })
 }
 
 fn tickets_in(movements: [Movement], are_used: Bool) -> List<Ticket> {
@@ -328,6 +361,30 @@ test "a withdrawal is remembered just if it's made, wherever the power fails" {
     == Set.of(batch(0) + batch(1) + batch(2)).difference(Set.of(live))
 }
 
+test "a rename that seals and merges is all or nothing, wherever the power fails" {
+  create("db")
+  for day in 0..5 { _ = change_db((edit opened) => opened.add(batch(day))) }
+  before = listed(open("db").view(:reference))
+  expect open("db").manifest.segments.size == 2 and open("db").logged.size == 3
+
+  changes_before_cut = each(0..=90)
+  Disk.power_loss_after = changes_before_cut
+  was_acknowledged = (rename_in_db("ash", "fir") catch _ { 0 }) == 15
+  expect was_acknowledged or changes_before_cut < 90  // So every point has been tried.
+  Disk.restart(each(0..3))
+
+  store = open("db")
+  remembered = store.manifest.withdrawals.load("db")
+  if listed(store.view(:reference)) == before {
+    check_listings(before)
+    expect remembered.is_empty() and not was_acknowledged
+  } else {
+    check_listings(before.map(movement => Movement { ..movement, sender: "fir" }))
+    expect remembered == Set.of(before)
+    expect store.manifest.segments.size == 1  // It did merge.
+  }
+}
+
 test "a seal that fills the disk, or was killed, gives its space back" {
   create("db")
   _ = change_db((edit opened) => opened.add(batch(0)))
@@ -426,6 +483,10 @@ fn interrupt_step(step: Step, good_changes: Size, edit expected: List<Movement>)
         whole.retain(movement => not references_of(tickets).has(movement.reference))
         opened.withdraw(references_of(tickets))
       }
+      :rename(from, to) => {
+        whole = model.respelt(expected, from.name, to.name) else panic("the step is valid")
+        _ = opened.rename(from.name, to.name)
+      }
       :seal => _ = opened.seal()
       :merge => _ = opened.merge()
     }
@@ -436,7 +497,8 @@ fn interrupt_step(step: Step, good_changes: Size, edit expected: List<Movement>)
   }
 
   Fs.failing_changes = []
-  if was_acknowledged or open("db").verify() != expected.size { expected = whole }
+  is_changed = Set.of(listed(open("db").view(:reference))) != Set.of(expected)
+  if was_acknowledged or is_changed { expected = whole }
   check_listings(expected)
 }
 
