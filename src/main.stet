@@ -59,6 +59,7 @@ type Command =
   // log every movement in a CSV file that hasn't been withdrawn, or none if one is wrong
   | import_csv(file: cli.FileOrDash)
   | withdraw(references: References)  // take back movements that never happened
+  | rename(old: Name, new: Name)  // put a misspelt property right in all its movements
   | seal  // move the logged movements into sealed files
   | merge  // merge the sealed files, and drop withdrawn movements
   | forward(farm: Name, Tracing)  // list the properties that the farm's stock could have reached
@@ -133,6 +134,11 @@ fn withdraw(folder: Path, references: Set<Name>) {
   print_line("withdrew {movement_count(references.size)}")
 }
 
+fn rename(folder: Path, old_name: Name, new_name: Name) {
+  changed = store.change(folder, (edit opened) => opened.rename(old_name, new_name))
+  print_line("renamed {old_name} to {new_name} in {movement_count(changed)}")
+}
+
 fn seal(folder: Path) {
   sealed = store.change(folder, (edit opened) => opened.seal())
   print_line("sealed {movement_count(sealed)}")
@@ -187,6 +193,7 @@ fn run(folder: Path, command: Command) {
     }
     :import_csv(file) => import_rows(folder, read_movements(file.path()))
     :withdraw(references) => withdraw(folder, Set.of(references))
+    :rename(old_name, new_name) => rename(folder, old_name, new_name)
     :seal => seal(folder)
     :merge => merge(folder)
     :forward(farm, options) => trace_farm(folder, :forward, farm, options)

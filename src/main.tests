@@ -486,6 +486,129 @@ test "only add puts a withdrawn movement back" with scenarios {
   })
 }
 
+const misspelt_waybills = """
+  reference,sender,receiver,departed,arrived
+  R1,Ash,Brich,2027-01-03,2027-01-04
+  R2,Birch,Cedar,2027-01-05,
+  R3,Birch,Dale,2027-01-03,
+  R4,Brich,Elm,2027-01-06,2027-01-07
+
+  """
+
+// Runs `scene` on a store where two sealed movements and a logged one say Brich for Birch.
+fn with_misspelling(scene: fn()) {
+  with_store([], () => {
+    expect imported(misspelt_waybills) == "added 4 movements\n"
+    expect output("seal") == "sealed 4 movements\n"
+    expect output("add R5 Fir Brich 2027-01-05") == "added 1 movement\n"
+    scene()
+  })
+}
+
+test "a rename joins two spellings, and chains pass through at once" with scenarios {
+  with_misspelling(() => {
+    expect output("rename Brich Birch") == "renamed Brich to Birch in 3 movements\n"
+    expect output("forward Ash") == """
+      2027-01-04 Birch
+        R1: Ash -> Birch, left 2027-01-03, arrived 2027-01-04
+      2027-01-05 Cedar
+        R1: Ash -> Birch, left 2027-01-03, arrived 2027-01-04
+        R2: Birch -> Cedar, left 2027-01-05, arrived 2027-01-05
+      2027-01-07 Elm
+        R1: Ash -> Birch, left 2027-01-03, arrived 2027-01-04
+        R4: Birch -> Elm, left 2027-01-06, arrived 2027-01-07
+
+      """
+
+    expect outbreak_output("forward -", "Ash,,") == output("forward Ash")
+    expect run_command("db backward Brich") == refusal("no movement is from or to Brich")
+    expect run_outbreak("forward -", "Brich,,") == refusal("no movement is from or to Brich")
+
+    expect run_command("db rename Cedar Birch")
+      == refusal("the movement R2 runs between those two properties")
+    expect output("list --by receiver") == """
+      reference,sender,receiver,departed,arrived
+      R1,Ash,Birch,2027-01-03,2027-01-04
+      R5,Fir,Birch,2027-01-05,2027-01-05
+      R2,Birch,Cedar,2027-01-05,2027-01-05
+      R3,Birch,Dale,2027-01-03,2027-01-03
+      R4,Birch,Elm,2027-01-06,2027-01-07
+
+      """
+  })
+}
+
+test "a rename needs a name that's in use, and another that's valid" with scenarios {
+  with_misspelling(() => {
+    before = output("list")
+    expect run_command("db rename brich Birch") == refusal("no movement is from or to brich")
+    for names in ["Brich Brich", "Oak Oak"] {
+      expect run_command("db rename {names}") == refusal("the old and new names are the same")
+    }
+
+    for names in ["Brich", "Brich ''", "Brich 'Birch '", "' Brich' Birch"] {
+      expect run_command("db rename {names}").exit_code == 2
+    }
+
+    expect output("list") == before
+    expect output("rename Elm 'Elm, Top'") == "renamed Elm to Elm, Top in 1 movement\n"
+  })
+}
+
+test "a rename is refused by the first movement between the two, until none is left"
+    with scenarios {
+  with_misspelling(() => {
+    _ = output("add R8 Brich Birch 2027-01-01")
+    _ = output("add R7 Birch Brich 2027-01-02")
+    _ = output("seal")
+    _ = output("add R10 Birch Brich 2027-01-03")
+    for first in ["R10", "R7", "R8"] {
+      for names in ["Brich Birch", "Birch Brich"] {
+        expect run_command("db rename {names}")
+          == refusal("the movement {first} runs between those two properties")
+      }
+
+      _ = output("withdraw {first}")
+    }
+
+    expect output("rename Brich Birch") == "renamed Brich to Birch in 3 movements\n"
+  })
+}
+
+test "a rename doesn't count a withdrawn movement, or touch its correction" with scenarios {
+  with_misspelling(() => {
+    _ = output("withdraw R4 R5")
+    _ = output("add R4 Gum Dale 2027-01-06")
+    before = output("list")
+    expect run_command("db rename Elm Oak") == refusal("no movement is from or to Elm")
+    expect output("rename Brich Birch") == "renamed Brich to Birch in 1 movement\n"
+    expect output("list") == before.replace("Brich", "Birch")
+  })
+}
+
+test "a rename isn't an alias, and can be made again or undone" with scenarios {
+  with_misspelling(() => {
+    before = output("list")
+    _ = output("rename Brich Beech")
+    _ = output("add R6 Brich Gum 2027-01-08")
+    expect output("forward Brich --brief") == "2027-01-08 Gum\n"
+    expect output("rename Beech Oak") == "renamed Beech to Oak in 3 movements\n"
+    expect output("rename Oak Brich") == "renamed Oak to Brich in 3 movements\n"
+    expect output("list") == "{before}R6,Brich,Gum,2027-01-08,2027-01-08\n"
+    expect imported(misspelt_waybills) == "added 0 movements, and skipped 4 repeats\n"
+  })
+}
+
+test "importing a file again doesn't bring back a misspelling" with scenarios {
+  with_misspelling(() => {
+    for command in ["rename Brich Birch", "seal", "withdraw R1", "merge"] {
+      _ = output(command)
+      expect imported(misspelt_waybills)
+        == "added 0 movements, and skipped 2 repeats and 2 withdrawn movements\n"
+    }
+  })
+}
+
 // Draws one of a few versions of a few movements, so that rows often match, or differ in one field.
 fn draw_row(edit rng: random.Rng) -> Movement {
   reference: Name = "W{rng.below(3)}"
@@ -708,7 +831,7 @@ test "damage to the withdrawals stops just the commands that need them" (positio
     if flip == 0 { contents.truncate(at) } else { contents[at] ^= flip }
     write_file(withdrawn_file, contents)
 
-    for command in ["verify", "withdraw W1", "import -"] {
+    for command in ["verify", "withdraw W1", "rename Ash Oak", "import -"] {
       outcome = run_command("db {command}", input: withdrawn_row)
       expect outcome.exit_code == 3 and outcome.stderr.contains("{withdrawn_file} is damaged")
     }
@@ -720,11 +843,11 @@ test "damage to the withdrawals stops just the commands that need them" (positio
 test "missing withdrawals aren't taken for none" with scenarios {
   with_store(history, () => {
     remove_file(withdrawn_file)
-    expect run_command("db {each("verify", "withdraw W1", "import -")}", input: withdrawn_row)
-      == CommandResult {
-        exit_code: 3,
-        stderr: "movegraph: {withdrawn_file}: no such file or folder\n",
-      }
+    command = each("verify", "withdraw W1", "rename Ash Oak", "import -")
+    expect run_command("db {command}", input: withdrawn_row) == CommandResult {
+      exit_code: 3,
+      stderr: "movegraph: {withdrawn_file}: no such file or folder\n",
+    }
   })
 }
 
@@ -774,11 +897,11 @@ test "a change that needs a damaged file isn't made" with scenarios {
     var damaged = copy whole
     damaged[0] ^= 1
     write_file(path, damaged)
-    expect run_command("db {each("add W1 Ash Dale 2027-01-04", "withdraw W1 W2", "merge")}")
-      == CommandResult {
-        exit_code: 3,
-        stderr: "movegraph: {path} is damaged: a checksum doesn't match\n",
-      }
+    command = each("add W1 Ash Dale 2027-01-04", "withdraw W1 W2", "rename Ash Oak", "merge")
+    expect run_command("db {command}") == CommandResult {
+      exit_code: 3,
+      stderr: "movegraph: {path} is damaged: a checksum doesn't match\n",
+    }
 
     write_file(path, whole)
     expect output("list") == before
@@ -813,6 +936,7 @@ table Action | command: Str {
   add        | "db add W8 Cedar Dale 2027-01-08"
   add_rival  | "db add W8 Cedar Elm 2027-01-08"
   withdraw   | "db withdraw W1 W2"
+  rename     | "db rename Cedar Oak"
   seal       | "db seal"
   merge      | "db merge"
   list       | "db list"
@@ -863,7 +987,7 @@ test "no reader holds up a change, and each answers as of before it or after it"
   )
   paths = history_files + [withdrawn_file]
   path = paths[each(0..paths.size)]
-  change = each(Action.add, Action.withdraw, Action.seal, Action.merge)
+  change = each(Action.add, Action.withdraw, Action.rename, Action.seal, Action.merge)
   with_store(history, () => {
     write_file("cases.csv", history_cases)
     before = run_command("db {question}")
@@ -895,6 +1019,10 @@ test "an interrupted seal publishes both directions or neither" with scenarios {
 
 test "an interrupted withdrawal is made whole or not at all" with scenarios {
   with_store(history, () => check_all_or_nothing(Action.withdraw.command, reads: reads))
+}
+
+test "an interrupted rename is made whole or not at all" with scenarios {
+  with_store(history, () => check_all_or_nothing(Action.rename.command, reads: reads))
 }
 
 test "an interrupted merge loses nothing, and brings nothing back" with scenarios {

@@ -34,7 +34,7 @@ test "$("$PROGRAM" db list | "$PROGRAM" db import -)" = 'added 0 movements, and 
 printf 'property,since,until\nBirch,,\n' > cases.csv
 for command in 'add W2 Birch Cedar 2027-01-06' seal 'withdraw W2' merge 'forward Birch' \
     'backward Birch' 'outbreak forward cases.csv' 'outbreak backward cases.csv --csv' \
-    list status verify; do
+    'rename Birch Beech' list status verify; do
   code=0
   "$PROGRAM" db $command > /dev/full 2> error || code=$?
   echo "$command: $code: $(cat error)" > out
