@@ -65,9 +65,9 @@ None.
   can't be removed, it says so and goes on.
 - A change that fails on a disk error, or can't print its result, may still have been made, but only
   as a whole.
-- A `rename`, or an `add` or `import` of something new, seals the log if it would have over 10,000
-  entries. A seal that would leave more than 16 segments merges some of the newest. `merge` leaves
-  the log alone.
+- An `add` or `import` of something new seals the log if it would have over 10,000 entries. A seal
+  that would leave more than 16 segments merges some of the newest. `merge` leaves the log alone.
+  A rename never seals or merges, however long it makes the log.
 - If a seal or a merge removes a file that a reading command has yet to open, that command starts
   again, and changes do wait for its second try.
 - `verify` also counts it as damage if a sealed file is out of order, if its index misstates a

@@ -277,7 +277,7 @@ pub fn Store.add(edit self, take movements: List<Movement>) -> Size {
 
   @drop_repeats(edit movements)
   count = movements.size
-  if count == 0 { return 0 }  // This mustn't seal a log that withdrawals took past its limit.
+  if count == 0 { return 0 }  // This mustn't seal a log that's already past its limit.
 
   fits_in_log = @manifest.log.entry_count + count <= @tuning.max_log_entries
   if fits_in_log {
@@ -455,10 +455,11 @@ spec fn only_masks(before: Segment, after: Segment, references: Set<Name>) -> Bo
 // Puts `new_name` in place of `old_name` in every movement, and returns how many that changed.
 //
 // It withdraws them as they were spelt, so that importing their file again can't bring them back.
+// It logs them again even if that overfills the log, since a seal could set off a long merge.
 pub fn Store.rename(edit self, old_name: Name, new_name: Name) -> Size {
   if old_name == new_name { fail Refusal.same_name }
 
-  misspelt = @movements_at(:sender, old_name) + @movements_at(:receiver, old_name)
+  misspelt = @movements_naming(old_name)
   if misspelt.is_empty() { fail Refusal.unknown_property(old_name) }
 
   between = misspelt.filter(movement => movement.is_between(old_name, new_name))
@@ -467,12 +468,17 @@ pub fn Store.rename(edit self, old_name: Name, new_name: Name) -> Size {
   }
 
   @withdraw(Set.of(misspelt.map(movement => movement.reference)))
-  @add(misspelt.map(movement => movement.renamed(old_name, new_name)))
+  corrected = misspelt.map(movement => movement.renamed(old_name, new_name))
+  @manifest.log.append(@folder, corrected.map(movement => Entry.logged(movement)))
+  @logged.append(corrected)
+  misspelt.size
 }
 
-// Returns the movements, of any date, that have the property at this end.
-fn Store.movements_at(self, end: Order, property: Str) -> List<Movement> {
-  @view(end).find([property], all_time)
+// Returns each movement that's from or to the property, once.
+fn Store.movements_naming(self, property: Str) -> List<Movement> {
+  sent = @view(:sender).find([property], all_time)
+  received = @view(:receiver).find([property], all_time)
+  sent + received.filter(movement => movement.sender != property)
 }
 
 // Moves the logged movements into a new segment, and returns how many there were.

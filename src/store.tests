@@ -277,6 +277,18 @@ test "importing a file again doesn't seal a log that withdrawals have filled" {
   expect open("db").manifest.segments.is_empty()
 }
 
+test "a rename that overfills the log leaves the seal and the merge to the next add" {
+  create("db")
+  for day in 0..4 { _ = change_db((edit opened) => opened.add(batch(day))) }
+  expect rename_in_db("ash", "fir") == 12
+  expect open("db").manifest.segments.size == 2 and open("db").logged.size == 12
+
+  renamed = listed(open("db").view(:reference))
+  _ = change_db((edit opened) => opened.add(batch(4)))
+  expect open("db").manifest.segments.size == 1 and open("db").logged.is_empty()
+  check_listings(renamed + batch(4))
+}
+
 test "a trace doesn't open a segment whose dates are outside its window" {
   create("db")
   for day in [1, 5] {
@@ -361,16 +373,16 @@ test "a withdrawal is remembered just if it's made, wherever the power fails" {
     == Set.of(batch(0) + batch(1) + batch(2)).difference(Set.of(live))
 }
 
-test "a rename that seals and merges is all or nothing, wherever the power fails" {
+test "a rename and its withdrawals are all or nothing, wherever the power fails" {
   create("db")
   for day in 0..5 { _ = change_db((edit opened) => opened.add(batch(day))) }
   before = listed(open("db").view(:reference))
   expect open("db").manifest.segments.size == 2 and open("db").logged.size == 3
 
-  changes_before_cut = each(0..=90)
+  changes_before_cut = each(0..=30)
   Disk.power_loss_after = changes_before_cut
   was_acknowledged = (rename_in_db("ash", "fir") catch _ { 0 }) == 15
-  expect was_acknowledged or changes_before_cut < 90  // So every point has been tried.
+  expect was_acknowledged or changes_before_cut < 30  // So every point has been tried.
   Disk.restart(each(0..3))
 
   store = open("db")
@@ -381,7 +393,6 @@ test "a rename that seals and merges is all or nothing, wherever the power fails
   } else {
     check_listings(before.map(movement => Movement { ..movement, sender: "fir" }))
     expect remembered == Set.of(before)
-    expect store.manifest.segments.size == 1  // It did merge.
   }
 }
 
