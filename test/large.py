@@ -1,5 +1,5 @@
 #!/usr/bin/env python3
-"""Checks the program $PROGRAM's traces and outbreaks on large stores, against plain searches."""
+"""Checks the program $PROGRAM's traces, outbreaks and renames on large stores."""
 import collections
 import datetime
 import functools
@@ -185,6 +185,43 @@ def check_busy_market():
         assert len(outbreak("market", "forward", cases, markets)) == 50_001
 
 
+def check_rename():
+    """A saleyard that's misspelt in 20,000 of 200,000 movements, against a store where it isn't."""
+    rng = random.Random(2)
+    rows = []
+    for n in range(200_000):
+        ends = [f"P{place}" for place in rng.sample(range(10_000), 2)]
+        if n % 10 < 2:
+            ends[rng.randrange(2)] = ("Mrat", "Mart")[n % 10]
+        day = rng.randrange(200)
+        rows.append((f"{rng.getrandbits(60):x}", *ends, date(day), date(day + rng.randrange(3))))
+    run("right", "init")
+    run("right", "import", "-", rows=[[cell.replace("Mrat", "Mart") for cell in r] for r in rows])
+    run("renamed", "init")
+    for first in range(0, len(rows), 12_400):  # This makes 16 segments, and logs the rest.
+        run("renamed", "import", "-", rows=rows[first:first + 12_400])
+
+    assert run("renamed", "rename", "Mrat", "Mart") == "renamed Mrat to Mart in 20,000 movements\n"
+    assert run("renamed", "status").count("segment") == 16
+
+    def answers(store):
+        found = [run(store, "list", "--by", order) for order in ("sender", "receiver", "reference")]
+        for direction in ("forward", "backward"):
+            found.append(run(store, direction, "P7", "--since", date(150)))
+            cases = [(f"P{n}", date(150), date(177)) for n in range(100)]
+            found.append(outbreak(store, direction, cases, {"Mart": 1}, "--since", date(150)))
+        assert all(len(answer) > 1000 for answer in found)
+        return found
+
+    expected = answers("right")
+    for command in ("verify", "seal", "merge"):
+        run("renamed", command)
+        assert run("renamed", "import", "-", rows=rows) == (
+            "added 0 movements, and skipped 180,000 repeats and 20,000 withdrawn movements\n")
+        assert answers("renamed") == expected
+
+
 check_district()
 check_long_chain()
 check_busy_market()
+check_rename()
