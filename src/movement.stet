@@ -51,12 +51,22 @@ pub fn Movement.arrived_within(self, window: Span) -> Bool {
   window.first <= @arrived <= window.last
 }
 
+pub spec fn Movement.names(self, property: Str) -> Bool {
+  @sender == property or @receiver == property
+}
+
 // Whether the movement goes from either property to the other.
 pub fn Movement.is_between(self, one: Str, other: Str) -> Bool {
   @sender == one and @receiver == other or @sender == other and @receiver == one
 }
 
 pub fn Movement.renamed(self, old_name: Name, new_name: Name) -> Movement {
+  claim result.reference == @reference
+    and result.departed == @departed
+    and result.arrived == @arrived
+  claim result.sender == if @sender == old_name { new_name } else { @sender }
+  claim result.receiver == if @receiver == old_name { new_name } else { @receiver }
+
   Movement {
     ..self,
     sender: if @sender == old_name { new_name } else { @sender },
