@@ -37,7 +37,8 @@ too, and `--until 2027-01-05` wouldn't.
 
 **Names and references are compared exactly.** A difference of case (`Ash` and `ash`), of Unicode
 spelling (the two ways to encode `Tŷ`) or of an invisible character makes two properties, and breaks
-a chain with no warning. So use registered property codes as the names.
+a chain with no warning. So use registered property codes as the names, and `rename` any that's
+misspelt.
 
 | `movegraph STORE …` | What it does |
 |-|-|
@@ -45,6 +46,7 @@ a chain with no warning. So use registered property codes as the names.
 | `add REFERENCE SENDER RECEIVER DEPARTED [ARRIVED]` | Logs a movement under a reference of your own, such as its waybill's number |
 | `import FILE` | Logs all the movements in a CSV file that haven't been withdrawn, or none. `-` is standard input. The columns are reference, sender, receiver, departed and arrived, which is left empty for the same day |
 | `withdraw REFERENCE...` | Takes movements back |
+| `rename OLD NEW` | Puts NEW in place of OLD in every movement, [as below](#putting-a-misspelt-property-right) |
 | `seal` | Moves the log into a new segment of sealed files |
 | `merge` | Merges the segments into one, and drops withdrawn movements from its files |
 | `forward FARM`, `backward FARM` | Lists each contact's earliest day, with a chain. `--since DATE` and `--until DATE` limit the days of arrival, and `--brief` leaves out the chains |
@@ -139,6 +141,33 @@ that matches a live movement is always just a repeat.
 still open, but importing an old file brings those movements back. Withdraw them once more, and that
 lasts. Those versions can't open a store that this one has changed.
 
+## Putting a misspelt property right
+One waybill says Brich for Birch, so Ash's trace stops there until it's renamed.
+
+```console
+$ movegraph farms init
+$ movegraph farms add R1 Ash Brich 2027-01-04
+added 1 movement
+$ movegraph farms add R2 Birch Cedar 2027-01-05
+added 1 movement
+$ movegraph farms forward Ash --brief
+2027-01-04 Brich
+$ movegraph farms rename Brich Birch
+renamed Brich to Birch in 1 movement
+$ movegraph farms forward Ash --brief
+2027-01-04 Birch
+2027-01-05 Cedar
+```
+
+- **It changes every movement from or to OLD,** logged or sealed, and keeps its reference and dates.
+  It isn't an alias, so a new movement that names OLD keeps that name.
+- **It refuses** if no movement names OLD, if the names are the same, or if a movement runs between
+  the two. Then it gives that movement's reference, or the first by reference if there are several.
+- **A property can be renamed again, or back.** But if NEW already had movements, the two are now
+  one, and renaming it back takes those along too.
+- **The old spellings count as withdrawn movements,** as if you'd corrected each by hand. So
+  importing their file again skips them, and `status` and `merge` count those that were sealed.
+
 ## Backing up and restoring
 To back up a store, copy its whole folder while nothing is changing it, and check the copy. On
 Linux, `flock -s` makes changes wait until the copy is made.
@@ -176,6 +205,10 @@ In a store of that size, an outbreak of a hundred cases over four weeks took und
 goes by the movements that it reaches, so **give a backward one `--since`.** Without that it went
 back through all five years, in 34 s and 2.7 GB, or 60 s and 4 GB if the cases had no dates. With
 two million movements inside the four weeks, it took 7 s forward, and 12 s and 1 GB backward.
+
+Renaming a property with 20,000 of five million movements took under 0.5 s, and one with a million
+took 5 s and 520 MB. Renamed movements go in the log, which every command reads. That added 0.02 s
+to a trace for the 20,000, and 1 s for the million, so `seal` and `merge` after one that large.
 
 ## What's proved, and what isn't
 The proofs are about commands that finish. That they do finish, and accept what's valid, is tested.
@@ -225,6 +258,17 @@ proofs start from the manifest, the log's movements and each file's index as the
 
 That the file reads back as it was written is only tested. So is the rule as a whole, that importing
 a file again changes nothing.
+
+**Proved of a rename:**
+- It finds every movement from or to OLD, and no other, nor any that's masked. That rests on the
+  sealed files as above, and on the two directions having the same movements.
+- It withdraws just their references, and hands the log one movement for each that it found, which
+  differs only in having NEW for OLD. Its count is of those.
+- None of them still names OLD, or is made to go from a property to itself.
+
+That it finds none twice, the rest of its refusals, and that the log reads back as it was written
+are only tested. So is the rule as a whole, that lists, traces and outbreaks then answer as if the
+movements had been entered under NEW.
 
 **Proved of the files:**
 - Neither a seal, a merge nor `verify` succeeds without comparing all three files of each segment
