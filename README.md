@@ -211,7 +211,7 @@ took 5 s and 520 MB. Renamed movements go in the log, which every command reads.
 to a trace for the 20,000, and 1 s for the million, so `seal` and `merge` after one that large.
 
 ## What's proved, and what isn't
-The proofs are about commands that finish. That they do finish, and accept what's valid, is tested.
+The proofs are about commands that succeed. That a valid command does succeed is only tested.
 
 **Proved of a trace,** forward or backward:
 - Each chain joins the farm to its property, and arrives on the day that's reported. Every movement
@@ -233,37 +233,29 @@ The proofs are about commands that finish. That they do finish, and accept what'
 - One undated case, with no markets or step limit, allows just the chains that `forward` or
   `backward` follows, and so gives the same dates.
 
-Reading the cases and markets, refusing bad ones, and the order of the list are only tested.
+Reading the cases and markets, and refusing bad ones, are only tested.
 
 **Proved of what the store supplies:**
-- For each property, a trace or an outbreak is given just its movements that arrived on the days it
-  asks for, from the log and the sealed files, without any that are masked. So no block that's
-  skipped has one that's wanted. A segment is only skipped if its dates in the manifest are outside
-  those days.
+- When a trace or an outbreak asks about a property, it gets just that property's movements that
+  arrived on the days it asks for, logged or sealed, and none that's masked as withdrawn. A segment
+  is only skipped if its dates in the manifest are outside those days.
 - Reading through a set of segments, as `list` and `merge` do, gives every movement that isn't
   masked, and none that is.
 - A withdrawal masks each sealed movement that it names and no other, and undoes no earlier mask.
 
-Those three hold if each sealed file is in order, has a true index, and doesn't change while it's
-read. It's proved that a file which `verify` accepts is in order, has a true index, and is within
-its segment's dates. That the writer makes such files is tested, apart from the checks below. The
-proofs start from the manifest, the log's movements and each file's index as they were loaded.
-
 **Proved of withdrawals and imports:**
 - A withdrawal hands every movement that it names, logged or sealed, to the file of withdrawals. An
   add, a seal or a merge leaves the manifest's record of that file as it was.
-- An import skips a row as withdrawn just if it was loaded from that file and isn't live. What's
-  said of sealed movements here rests on the sealed files as above.
+- An import skips a row as withdrawn just if it was read from that file and hasn't been put back.
 - An add or an import that adds nothing leaves the manifest and the log's movements as they were.
 
 That the file reads back as it was written is only tested. So is the rule as a whole, that importing
 a file again changes nothing.
 
 **Proved of a rename:**
-- It finds every movement from or to OLD, and no other, nor any that's masked. That rests on the
-  sealed files as above, and on the two directions having the same movements.
-- It withdraws just their references, and hands the log one movement for each that it found, which
-  differs only in having NEW for OLD. Its count is of those.
+- It finds every movement from or to OLD, and no other, nor any that's masked.
+- It withdraws just those, and hands the log a copy of each, which differs only in having NEW for
+  OLD. It counts just those.
 - None of them still names OLD, or is made to go from a property to itself.
 
 That it finds none twice, the rest of its refusals, and that the log reads back as it was written
@@ -271,15 +263,27 @@ are only tested. So is the rule as a whole, that lists, traces and outbreaks the
 movements had been entered under NEW.
 
 **Proved of the files:**
-- Neither a seal, a merge nor `verify` succeeds without comparing all three files of each segment
-  that it writes or checks, and `verify` checks every segment and the withdrawals.
-- A change only succeeds once a manifest has been saved durably, and none is saved until a sync has
-  followed every write to the log, the withdrawals or a sealed file. That it's the same file that's
-  synced is only tested.
-- Files are only cleared away once the current manifest has been saved or synced, and never one that
-  it names. That unused files do get removed is only tested.
-- Adding to the log or the withdrawals leaves the earlier entries alone.
-- A store's bytes are only read by two functions, and both fail unless a checksum matches.
+- `verify` only passes if it has read the withdrawals and all three files of every segment. Each of
+  the three then has the count, dates and fingerprint that the manifest gives, is in order, and has
+  a true index.
+- A change only succeeds once a manifest has been saved durably. That the change is in that manifest
+  is only tested.
+- No manifest is saved until a sync has followed every write to the log, the withdrawals or a sealed
+  file. That it's the same file that's synced is only tested.
+- Files are only removed once the current manifest has been saved or synced, and never one that it
+  names. That unused files do get removed, and that a seal or a merge never writes over a file
+  that's in use, are only tested.
+- Adding to the log or the withdrawals never cuts off or writes over the earlier entries.
+- Nothing that's read from a store is used unless its checksum matches.
+
+**What the proofs assume.** They start from the manifest, the log's movements and each file's index
+as they were loaded. All that they say of sealed movements holds if:
+- Each sealed file is in order, has a true index, is within its segment's dates, and doesn't change
+  while it's read.
+- A segment's three files hold the same movements.
+
+That a seal or a merge writes such files is only tested, apart from the checks below. `verify` finds
+out whether it did.
 
 **Checked on every seal and merge,** before anything is published:
 - Each file is given its movements in order, with no repeats.
@@ -287,12 +291,18 @@ movements had been entered under NEW.
   fingerprint.
 - By the same measure, what a merge keeps and what was withdrawn add up to what its sources held.
 
-Tests set off each of those checks, and `verify`'s checks of order, indexes, contents and masks.
+It's proved that no seal or merge skips the second check. But all three look at the movements that
+are handed to the files, and **the new files aren't read back** until something uses or verifies
+them. Tests set off each check, and `verify`'s checks of order, indexes, contents and masks.
 
-**Only tested:** that a movement which was added is saved and read back as it was, through the log
-and any mix of seals and merges; that a withdrawal from the log lasts; that a reference names one
-movement; that `list` is sorted and has no repeats; which of several equally early chains a trace
-shows, and that its farm isn't its own contact; that a change is made whole or not at all through
-kills, power cuts and failing disks; commands running at once, and that readers don't hold up a
-change; that a refusal still holds after a power cut; that damage gives an error and never a wrong
-answer; restoring a backup; and reading the input and printing the answers.
+**Also only tested:**
+- A movement that was added is saved and read back as it was, through the log and any mix of seals
+  and merges. A withdrawal from the log lasts, and a reference names one movement.
+- Movements and contacts are listed in order, with no repeats.
+- Which of several equally early chains a trace shows, and that its farm isn't its own contact.
+- A change is made whole or not at all through kills, power cuts and failing disks, and a refusal
+  still holds after a power cut.
+- Commands can run at once, and readers don't hold up a change.
+- Damage gives an error, and never a wrong answer.
+- Putting back an older manifest and its files restores a backup.
+- Reading the input and printing the answers.
