@@ -72,3 +72,67 @@ Each of these was seen. None breaks a stated rule, but each could hurt a user.
   file by receiver, saving the old manifest after a change, and giving new files a number that's in
   use. With the first, `seal` succeeded and the two directions differed, until `verify` noticed. So
   README.md's "Proved of the files" reads as more than its claims say.
+
+## 2027-01-07, at 5087778
+This looked where the review above didn't. Again no bug was found in the program itself, but
+README.md's commands for a restore can leave the store unrestored. The two bugs above are still
+open.
+
+### Bugs
+**3. A third restore restores nothing, and still passes its check.** The backup and the restores are
+README.md's commands, word for word.
+
+```sh
+movegraph db init
+movegraph db add W1 Ash Birch 2027-01-04
+flock -s db cp -a db backup; movegraph backup verify
+mv db db.replaced; cp -a backup db; movegraph db verify
+mv db db.replaced; cp -a backup db; movegraph db verify
+movegraph db withdraw W1
+movegraph db add W2 Ash Elm 2027-01-05
+mv db db.replaced; cp -a backup db; movegraph db verify
+movegraph db list
+```
+
+It should list W1 alone, which is what the backup holds. It listed W2 alone. The last `mv` did print
+`Directory not empty`, but `cp` succeeded, and `verify` printed `verified 1 movement`, as it does
+for the backup. The second restore had gone wrong with no message: the store that it set aside was
+in db.replaced/db, and db.replaced was still the one from the first. No data was lost.
+
+### For the owner to decide
+Each of these was seen. None breaks a stated rule, but each could hurt a user.
+
+- **Should a copy made of hard links be safe, or be warned against?** `cp -al` is a common way to
+  copy a large folder. Add W1 to `db`, run `cp -al db copy`, add W2 to `db`, and add T1 to `copy`.
+  Each add succeeded, but `db list` then exited with 3, as its log was `cut short`, and W2 was in
+  neither folder.
+- **Should a restore wait for a change that's running?** README.md says to stop every command first,
+  but its backup takes the lock and its restore doesn't. A restore during an import of a million
+  rows passed `verify`. The import then printed `added 1,000,000 movements` and exited with 0, and
+  the restored store no longer verified. Neither it nor db.replaced had the rows in a usable form.
+  The backup was unharmed.
+- **Should an option that's given twice be refused?** Only the last counts, with no warning. With
+  `Mart,1` in a.csv and `Yard,1` in b.csv, `--markets a.csv --markets b.csv` listed a farm whose
+  stock left Mart five days after the case's arrived. A second `--since` can hide contacts likewise.
+- **Should a change that's waiting for a backup say something else?** While `flock -s db` is held,
+  an `add` prints `waiting for the lock on db: end the run that has it`, and advice about WASI. That
+  tells a clerk to kill the backup. Left alone, the `add` went through.
+- **Is `--csv` meant to be opened in a spreadsheet?** A property named `=1+1` is accepted, and is
+  printed as it is there and by `list`. A spreadsheet would take that for a formula.
+
+### What was tried
+- Power cuts, by replaying the built program's system calls on a model of a disk. After each call of
+  an add, an import, a withdrawal, a rename, a seal and a merge, unsynced writes and names were
+  kept, torn or dropped. All 1,812 disks held the whole change or none, and the whole once it was
+  printed.
+- 1,450 runs with a failing system call or a limit on file size, in changes and in reads. None was
+  half made or gave a wrong answer, and each that failed exited with 3.
+- Six histories against a separate model, with up to 61,000 movements, so that they reached 16
+  segments and the automatic seals and merges. They had withdrawals of whole blocks, renames and
+  repeated imports. All 1,156 traces and one-case outbreaks gave the model's properties and dates.
+- Stores written by builds of 52147b5, 42ff312 and 8d3e13b. Each opened, and could be renamed in,
+  sealed and merged. The first two builds then refused the store, as README.md says.
+- Awkward shapes: a chain of 300,000 movements, 30,000 cases, a market with a million movements and
+  a stay of 365 days, and renaming that market three times. Nothing took over 4 s.
+- Byte-order marks, joined CSV files, other ways to write a date, closed and non-blocking streams,
+  signals during an import, odd folder names, and a store's file replaced by a link (exit code 3).
