@@ -25,6 +25,8 @@ None.
 11. A rename adds no movement and loses none, and changes nothing in one but that name.
 12. After a rename, traces and outbreaks give the same properties and dates as if those movements
     had been entered under the new name.
+13. However often README.md's backup is run, it leaves an independent copy of the store as it then
+    is, or else says that it failed and keeps the last good one.
 
 ## Other rules
 - Stock may leave a property on the day that it arrived.

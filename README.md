@@ -169,13 +169,26 @@ $ movegraph farms forward Ash --brief
   importing their file again skips them, and `status` and `merge` count those that were sealed.
 
 ## Backing up and restoring
-To back up a store, copy its whole folder while nothing is changing it, and check the copy. On
-Linux, `flock -s` makes changes wait until the copy is made.
+These commands are for Linux, and `db` can be the store's folder or a link to it. To back it up,
+copy it while changes wait, check the copy, and only then put that in place of the last backup.
 
 ```sh
-flock -s db cp -a db backup
-movegraph backup verify
+flock . sh -ec '
+  test -L backup || test ! backup -ef db  # The store itself must not be replaced.
+  rm -rf backup.incoming
+  flock -s db/ cp -a db/. backup.incoming
+  movegraph backup.incoming verify
+  sync -f backup.incoming
+  if test -e backup; then rm -rf backup.outgoing; mv -T backup backup.outgoing; fi
+  mv -T backup.incoming backup || { mv -T backup.outgoing backup; exit 1; }
+  sync .
+  rm -rf backup.outgoing
+' || { echo "The backup FAILED." >&2; false; }
 ```
+
+`backup` is then a folder that shares nothing with the store, even if it was a link before. If the
+backup fails, it says so, and `backup` is the last copy that passed its check. If it's cut off
+between the two moves, that copy is in `backup.outgoing`, so rename it to `backup`.
 
 To restore it, stop every command that uses the store, and put the copy in its place.
 

@@ -134,6 +134,11 @@ def check_backup_of_damaged_store():
             assert says_it_failed(attempt(BACKUP)) and contents("backup") == backed_up, damage
 
 
+def check_backup_onto_store():
+    start("movegraph backup init && ln -s backup db")
+    assert says_it_failed(attempt(BACKUP)) and references("db") == ["W1"]
+
+
 def check_interrupted_backups():
     """Whichever call fails or is killed, there's a whole backup, and the next one works."""
     for fault in (FAIL, KILL):
@@ -166,5 +171,6 @@ check_second_backup()
 check_backup_through_link()
 check_histories()
 check_backup_of_damaged_store()
+check_backup_onto_store()
 check_interrupted_backups()
 check_backups_during_changes()
