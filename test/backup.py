@@ -167,6 +167,15 @@ def check_backups_during_changes():
     run("movegraph backup verify")
 
 
+def check_third_restore():
+    start("movegraph db init")
+    for commands in (BACKUP, RESTORE, RESTORE):
+        run(commands)
+    run("movegraph db withdraw W1 && movegraph db add W2 Ash Elm 2027-01-05")
+    run(RESTORE)
+    assert references("db") == ["W1"], references("db")
+
+
 check_second_backup()
 check_backup_through_link()
 check_histories()
@@ -174,3 +183,4 @@ check_backup_of_damaged_store()
 check_backup_onto_store()
 check_interrupted_backups()
 check_backups_during_changes()
+check_third_restore()
