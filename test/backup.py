@@ -176,6 +176,56 @@ def check_third_restore():
     assert references("db") == ["W1"], references("db")
 
 
+def check_repeated_restores():
+    """Each gives back the latest backup where the store was, and keeps every replaced store."""
+    for seed, layout in enumerate(LAYOUTS):
+        backed_up, _ = start_with_backup(layout)
+        rng, store, replaced = random.Random(seed), os.path.realpath("db"), {}
+        for number in range(1, 7):
+            replaced[f"{store}.replaced.{number}"] = contents("db")
+            run(RESTORE)
+            assert contents("db") == contents(store) == contents("backup") == backed_up, layout
+            assert {folder: contents(folder) for folder in replaced} == replaced, layout
+            assert are_independent("db", "backup", *replaced), layout
+            change_store(rng)
+            if rng.randrange(2):
+                backed_up = contents("db")
+                run(BACKUP)
+                change_store(rng)
+
+
+def check_restore_of_lost_store():
+    for layout in LAYOUTS:
+        for loss in ("rm db/manifest", 'rm -r "$(realpath db)"'):
+            backed_up, _ = start_with_backup(layout)
+            run(loss)
+            run(RESTORE)
+            assert contents("db") == backed_up, (layout, loss)
+
+
+def check_restore_of_bad_backup():
+    for damage in ("truncate -s 9 backup/*.log", "rm -r backup", "rm -r backup && ln -s db backup"):
+        _, current = start_with_backup(LAYOUTS[0])
+        run(damage)
+        assert says_it_failed(attempt(RESTORE)) and contents("db") == current, damage
+
+
+def check_interrupted_restores():
+    """Whichever call fails or is killed, nothing is lost, and the next restore works."""
+    for fault in (FAIL, KILL):
+        for call in itertools.count(1):
+            backed_up, current = start_with_backup(LAYOUTS[0])
+            outcome = attempt_with_fault(RESTORE, fault, call)
+            if outcome is None:
+                break
+            if fault == FAIL:
+                assert says_it_failed(outcome) and contents("db") in (current, backed_up), outcome
+            run(RESTORE)
+            assert contents("db") == contents("backup") == backed_up, (fault, call)
+            assert contents("db.replaced.1") == current, (fault, call)
+        assert call > 1
+
+
 check_second_backup()
 check_backup_through_link()
 check_histories()
@@ -184,3 +234,7 @@ check_backup_onto_store()
 check_interrupted_backups()
 check_backups_during_changes()
 check_third_restore()
+check_repeated_restores()
+check_restore_of_lost_store()
+check_restore_of_bad_backup()
+check_interrupted_restores()
