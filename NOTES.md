@@ -27,6 +27,8 @@ None.
     had been entered under the new name.
 13. However often README.md's backup is run, it leaves an independent copy of the store as it then
     is, or else says that it failed and keeps the last good one.
+14. However often README.md's restore is run, it gives back the store as it was at that backup and
+    keeps the one that it replaces, or else fails with nothing lost.
 
 ## Other rules
 - Stock may leave a property on the day that it arrived.

@@ -190,13 +190,28 @@ flock . sh -ec '
 backup fails, it says so, and `backup` is the last copy that passed its check. If it's cut off
 between the two moves, that copy is in `backup.outgoing`, so rename it to `backup`.
 
-To restore it, stop every command that uses the store, and put the copy in its place.
+To restore it, **stop every command that uses the store,** and put a checked copy of the backup in
+its place.
 
 ```sh
-mv db db.replaced
-cp -a backup db
-movegraph db verify
+flock . sh -ec '
+  test ! backup -ef db  # A link to the store is no backup.
+  store=$(realpath db)
+  rm -rf "$store.incoming"
+  cp -a backup/. "$store.incoming"
+  movegraph "$store.incoming" verify
+  sync -f "$store.incoming"
+  n=1; while test -e "$store.replaced.$n"; do n=$((n + 1)); done
+  if test -e "$store"; then mv -vT "$store" "$store.replaced.$n"; fi
+  mv -T "$store.incoming" "$store" || { mv -vT "$store.replaced.$n" "$store"; exit 1; }
+  sync "$store/.."
+' || { echo "The restore FAILED." >&2; false; }
 ```
+
+Each replaced store is kept under the first free name of `db.replaced.1`, `db.replaced.2` and so on,
+which is printed. If `db` is a link to `far/real`, it stays one, and it's that folder that's replaced
+and kept, as `far/real.replaced.1`. A restore that fails or is cut off loses nothing, and can be run
+again.
 
 **Every change since the backup is then lost, including withdrawals,** so make those again. Putting
 an older manifest and its files back in the store's own folder is a restore too. `verify` passes,
