@@ -609,6 +609,28 @@ test "importing a file again doesn't bring back a misspelling" with scenarios {
   })
 }
 
+test "importing a file again, respelt, doesn't bring back what was withdrawn" with scenarios {
+  file = "{header}R1,Ash,Brich,2027-01-04,\nR2,Brich,Cedar,2027-01-05,\n"
+  respelt = """
+    reference,sender,receiver,departed,arrived,note
+    R1,Ash,Birch,2027-01-04,,"steers, ""red\"\"\"
+    R2,Birch,Cedar,2027-01-05,,
+    R3,Birch,Dale,2027-01-06,,
+    """
+
+  with_store([], () => {
+    expect imported(file) == "added 2 movements\n"
+    expect output("withdraw R2") == "withdrew 1 movement\n"
+    expect output("rename Brich Birch") == "renamed Brich to Birch in 1 movement\n"
+    expect imported(respelt) == "added 1 movement, and skipped 1 repeat and 1 withdrawn movement\n"
+    expect imported(file) == "added 0 movements, and skipped 2 withdrawn movements\n"
+    expect output("forward Ash --brief") == "2027-01-04 Birch\n2027-01-06 Dale\n"
+
+    expect output("add R2 Birch Cedar 2027-01-05") == "added 1 movement\n"
+    expect imported(respelt) == "added 0 movements, and skipped 3 repeats\n"
+  })
+}
+
 // Draws one of a few versions of a few movements, so that rows often match, or differ in one field.
 fn draw_row(edit rng: random.Rng) -> Movement {
   reference: Name = "W{rng.below(3)}"
