@@ -667,12 +667,23 @@ fn check_import(rows: [Movement], edit expected: Register) -> Bool {
   true
 }
 
+const new_names: List<Name> = ["Ash", "Birch", "Cedar", "Dale"]
+
+fn check_rename(old_name: Name, new_name: Name, edit expected: Register) {
+  command = "rename {old_name} {new_name}"
+  if expected.rename(old_name, new_name) is some(count) {
+    expect output(command) == "renamed {old_name} to {new_name} in {movement_count(count)}\n"
+  } else {
+    expect run_command("db {command}").exit_code == 1
+  }
+}
+
 test "imports agree with the model, and no file changes anything twice" (seed: u32) with scenarios {
   with_store([], () => {
     var rng = random.new(seed), expected = Register {}, files = List<List<Movement>>()
-    for _ in 0..20 {
+    for _ in 0..25 {
       row = draw_row(edit rng)
-      match rng.below(9) {
+      match rng.below(11) {
         0 => _ = output("seal")
         1 => _ = output("merge")
         2 => {
@@ -684,6 +695,10 @@ test "imports agree with the model, and no file changes anything twice" (seed: u
           outcome = run_command("db withdraw {row.reference}")
           expect outcome.exit_code == if expected.withdraw(row.reference) { 0 } else { 1 }
         }
+        6 | 7 => {
+          old_name = if rng.below(2) == 0 { row.sender } else { row.receiver }
+          check_rename(old_name, new_names[rng.below(new_names.size)], edit expected)
+        }
         else => {
           rows = [row] + List.filled_by(rng.below(3), _ => draw_row(edit rng))
           if check_import(rows, edit expected) { files.push(rows) }
@@ -693,6 +708,9 @@ test "imports agree with the model, and no file changes anything twice" (seed: u
 
     before = output("list")
     expect before == csv_of(expected.live.sorted_by(movement => movement.reference[..]))
+
+    // A rename can leave a withdrawn movement going nowhere, which no row may.
+    files.push(expected.withdrawn.filter(row => row.sender != row.receiver))
     for rows in files {
       expect check_import(rows, edit expected) and output("list") == before
     }

@@ -57,16 +57,25 @@ pub fn is_journey(chain: [Movement], source: Str, target: Str, day: Day) -> Bool
   first.sender == source and last.receiver == target and last.arrived == day
 }
 
-// Returns the movements as if they'd been entered under the new name, or none if that's refused.
-pub fn respelt(movements: [Movement], old_name: Name, new_name: Name) -> List<Movement>? {
+// Returns the movements as if they'd been entered under the new name.
+pub fn with_name(movements: [Movement], old_name: Name, new_name: Name) -> List<Movement> {
   var after = copy movements
   for edit movement in after {
-    ends = [movement.sender, movement.receiver]
-    if ends.has(old_name) and ends.has(new_name) { return none }
     if movement.sender == old_name { movement.sender = new_name }
     if movement.receiver == old_name { movement.receiver = new_name }
   }
 
+  after
+}
+
+// Returns a store's movements after a rename, or none if that's refused.
+pub fn respelt(movements: [Movement], old_name: Name, new_name: Name) -> List<Movement>? {
+  for movement in movements {
+    ends = [movement.sender, movement.receiver]
+    if ends.has(old_name) and ends.has(new_name) { return none }
+  }
+
+  after = with_name(movements, old_name, new_name)
   if after == movements { none } else { after }
 }
 
@@ -94,4 +103,16 @@ pub fn Register.withdraw(edit self, reference: Str) -> Bool {
   at = @live.find_where(movement => movement.reference == reference) else return false
   @withdrawn.push(@live.remove(at))
   true
+}
+
+// Returns how many movements are renamed, or none if that's refused.
+pub fn Register.rename(edit self, old_name: Name, new_name: Name) -> Int? {
+  after = try respelt(@live, old_name, new_name)
+  old_spellings = @live.filter(movement => not after.has(movement))
+  for movement in with_name(@withdrawn, old_name, new_name) + old_spellings {
+    @withdrawn.push_unique(movement)
+  }
+
+  @live = after
+  old_spellings.size
 }

@@ -193,6 +193,24 @@ test "importing any earlier file again leaves every byte as it was" (seed: u32) 
   }
 }
 
+test "an import skips just what was once added, as it was spelt or has been respelt" (seed: u32) {
+  var rng = random.new(seed), expected = List<Movement>(), spellings = Set<Movement>()
+  create("db")
+  for _ in 0..20 {
+    step = busy_step(edit rng, expected)
+    take_step(step, edit expected)
+    match step {
+      :add(batch) => spellings.extend(movements_of(batch))
+      :rename(from, to) => spellings.extend(model.with_name(spellings.keys(), from.name, to.name))
+      else => {}
+    }
+
+    expect change_db((edit opened) => opened.import_rows(spellings.keys()))
+      == Imported { added: 0, withdrawn: spellings.size - expected.size }
+    expect spellings.has_all(open("db").manifest.withdrawals.load("db"))
+  }
+}
+
 // Generated steps seldom withdraw a movement that's there, so this chooses from the ones that are.
 fn busy_step(edit rng: random.Rng, stored: [Movement]) -> Step {
   (live, free) = (tickets_in(stored, true), tickets_in(stored, false))
