@@ -29,6 +29,7 @@ None.
     is, or else says that it failed and keeps the last good one.
 14. However often README.md's restore is run, it gives back the store as it was at that backup and
     keeps the one that it replaces, or else fails with nothing lost.
+15. No import brings back a withdrawn movement, as it was spelt or as later renames spell it.
 
 ## Other rules
 - Stock may leave a property on the day that it arrived.
@@ -60,8 +61,6 @@ None.
 - A withdrawal that names an unknown or already withdrawn reference withdraws nothing.
 - A rename withdraws each movement as it was spelt, and adds it with the new name, as a correction
   by hand does. So `import`, `status` and `merge` count the old spellings as withdrawn movements.
-- A rename leaves alone the movements that were withdrawn before it. They aren't counted, can't
-  cause a refusal, and are still remembered under the old name only.
 - A rename goes ahead even if it makes a movement the same as one that was once withdrawn, as
   renaming back always does.
 - Renaming a property to itself is refused as that, whether or not a movement names it.

@@ -167,6 +167,18 @@ $ movegraph farms forward Ash --brief
   one, and renaming it back takes those along too.
 - **The old spellings count as withdrawn movements,** as if you'd corrected each by hand. So
   importing their file again skips them, and `status` and `merge` count those that were sealed.
+- **Withdrawals follow a rename.** Every withdrawn movement that names OLD, including earlier
+  renames' old spellings, is then remembered under NEW as well, so an import skips it under either.
+  Those aren't counted by the rename, and can't cause or prevent its refusal. A row that matches a
+  live movement is still a repeat, and `add` still puts a withdrawn one back.
+
+That last rule has limits:
+- **A respelt row counts as new unless a rename has followed its withdrawal.** So it's added if the
+  name was only put right in the file, or if the rename was refused, as it is when all of OLD's
+  movements have been withdrawn. Renames made by versions without this rule aren't followed either.
+  Withdraw the row once more, and that lasts.
+- **A withdrawn movement between OLD and NEW** would go from NEW to itself once it's respelt. A file
+  with such a row is refused, so take the row out.
 
 ## Backing up and restoring
 These commands are for Linux, and `db` can be the store's folder or a link to it. To back it up,

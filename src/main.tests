@@ -631,6 +631,15 @@ test "importing a file again, respelt, doesn't bring back what was withdrawn" wi
   })
 }
 
+test "a rename follows an earlier one's old spellings" with scenarios {
+  with_store(["add R1 Ahs Brich 2027-01-04", "rename Ahs Ash", "rename Brich Birch"], () => {
+    for ends in ["Ahs,Brich", "Ash,Brich", "Ahs,Birch"] {
+      expect imported("{header}R1,{ends},2027-01-04,\n")
+        == "added 0 movements, and skipped 1 withdrawn movement\n"
+    }
+  })
+}
+
 // Draws one of a few versions of a few movements, so that rows often match, or differ in one field.
 fn draw_row(edit rng: random.Rng) -> Movement {
   reference: Name = "W{rng.below(3)}"

@@ -51,9 +51,7 @@ pub fn Movement.arrived_within(self, window: Span) -> Bool {
   window.first <= @arrived <= window.last
 }
 
-pub spec fn Movement.names(self, property: Str) -> Bool {
-  @sender == property or @receiver == property
-}
+pub fn Movement.names(self, property: Str) -> Bool { @sender == property or @receiver == property }
 
 // Whether the movement goes from either property to the other.
 pub fn Movement.is_between(self, one: Str, other: Str) -> Bool {

@@ -455,6 +455,7 @@ spec fn only_masks(before: Segment, after: Segment, references: Set<Name>) -> Bo
 // Puts `new_name` in place of `old_name` in every movement, and returns how many that changed.
 //
 // It withdraws them as they were spelt, so that importing their file again can't bring them back.
+// Earlier withdrawals get the new spelling too, so that a respelt file can't bring those back.
 // It logs them again even if that overfills the log, since a seal could set off a long merge.
 pub fn Store.rename(edit self, old_name: Name, new_name: Name) -> Size {
   claim before movements_naming(name, by_sender, by_receiver) {
@@ -510,6 +511,7 @@ pub fn Store.rename(edit self, old_name: Name, new_name: Name) -> Size {
     fail Refusal.movement_between(first.reference)
   }
 
+  @manifest.withdrawals.follow_rename(@folder, old_name, new_name)
   @withdraw(Set.of(misspelt.map(movement => movement.reference)))
   corrected = misspelt.map(movement => movement.renamed(old_name, new_name))
   @manifest.log.append(@folder, corrected.map(movement => Entry.logged(movement)))

@@ -394,12 +394,17 @@ test "a withdrawal is remembered just if it's made, wherever the power fails" {
 test "a rename and its withdrawals are all or nothing, wherever the power fails" {
   create("db")
   for day in 0..5 { _ = change_db((edit opened) => opened.add(batch(day))) }
+  earlier: List<Movement> = each([], [batch(0)[0]])
+  for movement in earlier {
+    change_db((edit opened) => opened.withdraw(Set.of([movement.reference])))
+  }
+
   before = listed(open("db").view(:reference))
   expect open("db").manifest.segments.size == 2 and open("db").logged.size == 3
 
   changes_before_cut = each(0..=30)
   Disk.power_loss_after = changes_before_cut
-  was_acknowledged = (rename_in_db("ash", "fir") catch _ { 0 }) == 15
+  was_acknowledged = (rename_in_db("ash", "fir") catch _ { 0 }) == before.size
   expect was_acknowledged or changes_before_cut < 30  // So every point has been tried.
   Disk.restart(each(0..3))
 
@@ -407,10 +412,10 @@ test "a rename and its withdrawals are all or nothing, wherever the power fails"
   remembered = store.manifest.withdrawals.load("db")
   if listed(store.view(:reference)) == before {
     check_listings(before)
-    expect remembered.is_empty() and not was_acknowledged
+    expect remembered == Set.of(earlier) and not was_acknowledged
   } else {
     check_listings(before.map(movement => Movement { ..movement, sender: "fir" }))
-    expect remembered == Set.of(before)
+    expect remembered == Set.of(before + earlier + model.with_name(earlier, "ash", "fir"))
   }
 }
 

@@ -3,7 +3,7 @@
 import bytes
 import io
 import ./checked { Extent }
-import ./movement { Movement }
+import ./movement { Movement, Name }
 
 // No log or segment has this number.
 pub const file_name = "000000.withdrawn"
@@ -38,6 +38,16 @@ pub fn Withdrawals.append(edit self, folder: Path, movements: [Movement]) {
   var encoded = List<u8>()
   for movement in movements { bytes.encode_to(movement, edit encoded) }
   @extent = checked.append(path(folder), @extent, encoded)
+}
+
+// Remembers each movement that has the old name under the new one as well.
+pub fn Withdrawals.follow_rename(edit self, folder: Path, old_name: Name, new_name: Name) {
+  remembered = @load(folder)
+  respelt = remembered
+    .filter(movement => movement.names(old_name))
+    .map(movement => movement.renamed(old_name, new_name))
+    .filter(movement => not remembered.has(movement))
+  if not respelt.is_empty() { @append(folder, respelt) }
 }
 
 fn Withdrawals.read(self, folder: Path) -> List<u8> {
