@@ -745,6 +745,34 @@ test "one bad row stops a whole import" with scenarios {
   })
 }
 
+const line_break = "a cell has a line break, or a quote isn't closed, on line 3"
+
+test "ditto marks don't lose a movement" with scenarios {
+  input = """
+    reference,sender,receiver,departed,arrived,note
+    D1,Dale,Elm,2027-01-06,,steers
+    D2,Elm,Fir,2027-01-07,,"
+    D3,Fir,Gum,2027-01-08,,"
+
+    """
+
+  with_store([], () => {
+    expect run_command("db import -", input: input) == refusal(line_break)
+    expect output("list") == header
+  })
+}
+
+test "ditto marks don't lose a case or a market" with scenarios {
+  with_sale_week(() => {
+    write_file("cases.csv", "property,since,until,note\nAsh,,,lame\nFir,,,\"\nGum,,,\"\n")
+    expect run_command("db outbreak forward cases.csv") == refusal("in the cases, {line_break}")
+
+    write_file("yards.csv", "property,days,note\nFair,1,weekly\nYard,1,\"\nMart,1,\"\n")
+    expect run_outbreak("forward - --markets yards.csv", "Ash,,")
+      == refusal("in the markets, {line_break}")
+  })
+}
+
 test "an import has to be UTF-8" with scenarios {
   with_store([], () => {
     input = concat([header, "W1,T", [0xfd], ",Birch,2027-01-04,\n"])
