@@ -30,6 +30,7 @@ None.
 14. However often README.md's restore is run, it gives back the store as it was at that backup and
     keeps the one that it replaces, or else fails with nothing lost.
 15. No import brings back a withdrawn movement, as it was spelt or as later renames spell it.
+16. No file is accepted with one of its rows swallowed by another.
 
 ## Other rules
 - Stock may leave a property on the day that it arrived.
@@ -49,6 +50,8 @@ None.
   no rows. A market that no movement names still has to have a valid row, and only one.
 - Only CASES can be `-`. A file of cases or markets that can't be read exits with 3, as an import's
   does. Of several cases that no movement names, the refusal gives the first by name.
+- A carriage return by itself in a cell is a line break too. A file's first line break is reported
+  ahead of any other fault in its headings or rows.
 - Names and references can't be empty, have a control character, or begin or end with a space.
 - A movement can't arrive before it leaves, or go from a property to itself. Dates in the future
   are accepted.

@@ -58,6 +58,11 @@ It exits with 1 if it refuses the request, 2 for a wrong command line, and 3 if 
 can't be read or written. Several commands can use a store at once. Changes take turns. A command
 that only reads answers as of one moment, and only makes them wait if it has had to start again.
 
+**Each row of a CSV file has to be on one line.** A file of movements, cases or markets is refused
+if any cell or heading has a line break, even a real note in a column that's ignored. That's because
+a ditto mark (`"`) opens a quoted cell, which would swallow the rows below it. The message gives the
+line on which the row begins.
+
 ## Tracing an outbreak
 Ash was infectious from 3 to 6 January, and Fir has been since the 7th. Mart is a saleyard, where
 stock stays for one night at most.
@@ -126,8 +131,8 @@ date,property,case,steps,fewest_steps,reference
   chain's, and `reference` is its movement at the listed property's end. `fewest_steps` is the
   fewest in any allowed chain, however late.
 - **Refusals.** Columns are found by their headings, as in an import. It refuses a missing column, a
-  bad name, date or number, a `since` after its `until`, a property twice in one file, no case at
-  all, and a case that no movement names.
+  line break in a cell, a bad name, date or number, a `since` after its `until`, a property twice in
+  one file, no case at all, and a case that no movement names.
 
 ## Withdrawals and corrections
 To correct a movement, withdraw it, and then add or import the right one under the same reference.
