@@ -366,6 +366,25 @@ test "an outbreak with a bad file or command line prints no answer" with scenari
   })
 }
 
+test "an option that's given twice is a wrong command line" with scenarios {
+  way = each("forward", "backward")
+  (command, option) = each(
+    ("{way} Ash --since 2027-01-01 --since 2027-01-05", "--since"),
+    ("{way} --until=2027-01-05 Ash --until 2027-01-05", "--until"),
+    ("{way} Ash --brief --brief", "--brief"),
+    ("outbreak {way} - --markets a.csv --markets b.csv", "--markets"),
+    ("outbreak {way} - --steps 1 --csv --steps 2", "--steps"),
+    ("outbreak {way} - --csv --csv", "--csv"),
+    ("list --by sender --by receiver", "--by"),
+  )
+
+  with_store(district, () => {
+    outcome = run_command("db {command}", input: history_cases)
+    expect (outcome.exit_code, outcome.stdout) == (2, "")
+    expect outcome.stderr.contains("{option} was given twice")
+  })
+}
+
 test "a sealed movement's reference is still taken" with scenarios {
   with_store(["add W1 Ash Birch 2027-01-04", "seal"], () => {
     expect output("add W1 Ash Birch 2027-01-04") == "added 0 movements, and skipped 1 repeat\n"
