@@ -54,9 +54,10 @@ misspelt.
 | `list` | Prints the movements as CSV, `--by sender`, `receiver` or `reference` |
 | `status`, `verify` | Lists the segments with their dates, or checks every file |
 
-It exits with 1 if it refuses the request, 2 for a wrong command line, and 3 if a file is damaged or
-can't be read or written. Several commands can use a store at once. Changes take turns. A command
-that only reads answers as of one moment, and only makes them wait if it has had to start again.
+It exits with 1 if it refuses the request, 2 for a wrong command line, such as one that gives any
+option twice, and 3 if a file is damaged or can't be read or written. Several commands can use a
+store at once. Changes take turns. A command that only reads answers as of one moment, and only
+makes them wait if it has had to start again.
 
 **Each row of a CSV file has to be on one line.** A file of movements, cases or markets is refused
 if any cell or heading has a line break, even a real note in a column that's ignored. That's because

@@ -110,6 +110,22 @@ data Listing {
 
 Listing is cli.Cli { order as "--by" }
 
+fn read_options() -> Options {
+  options = cli.read<Options>("movegraph", reject_repeats: true)
+
+  // That only refuses a repeat of an option that takes a value, and not of a flag.
+  var given = Set<Text>()
+  for argument in Env.args() {
+    word: Text = "{argument}"
+    if word == "--" { break }  // The rest are operands.
+    if word.starts_with("--") and not given.add(word) {
+      fail cli.invalid("movegraph", "{system.unquoted_line(word)} was given twice")
+    }
+  }
+
+  options
+}
+
 // Reads standard input if there's no file.
 fn read_csv(file: Path?) -> List<u8> { io.reader_or_stdin(file).read_all() }
 
@@ -221,7 +237,7 @@ fn complain(exit_code: u8, message: Str) -> u8 {
 }
 
 fn main() -> u8 {
-  options = cli.read<Options>("movegraph") catch e { return cli.report(e) }
+  options = read_options() catch e { return cli.report(e) }
   run(options.store.path(), options.command) catch failure {
     return match failure {
       Flaw(flaw) => complain(refused, flaw.message)

@@ -385,6 +385,13 @@ test "an option that's given twice is a wrong command line" with scenarios {
   })
 }
 
+test "an operand or a value that comes twice isn't taken for an option" with scenarios {
+  with_store(["add -- --brief --brief Birch 2027-01-04 2027-01-04"], () => {
+    expect output("forward --since 2027-01-04 --until 2027-01-04 --brief -- --brief")
+      == "2027-01-04 Birch\n"
+  })
+}
+
 test "a sealed movement's reference is still taken" with scenarios {
   with_store(["add W1 Ash Birch 2027-01-04", "seal"], () => {
     expect output("add W1 Ash Birch 2027-01-04") == "added 0 movements, and skipped 1 repeat\n"
