@@ -303,10 +303,12 @@ a file again changes nothing.
 - It withdraws just those, and hands the log a copy of each, which differs only in having NEW for
   OLD. It counts just those.
 - None of them still names OLD, or is made to go from a property to itself.
+- For each movement that it reads from the file of withdrawals, it hands that file a copy with NEW
+  for OLD, unless that's there already. That step hands it nothing else.
 
 That it finds none twice, the rest of its refusals, and that the log reads back as it was written
-are only tested. So is the rule as a whole, that lists, traces and outbreaks then answer as if the
-movements had been entered under NEW.
+are only tested. So are the rules as a whole: that lists, traces and outbreaks then answer as if the
+movements had been entered under NEW, and that no import brings back a withdrawn movement, respelt.
 
 **Proved of the files:**
 - `verify` only passes if it has read the withdrawals and all three files of every segment. Each of

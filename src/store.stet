@@ -501,6 +501,10 @@ pub fn Store.rename(edit self, old_name: Name, new_name: Name) -> Size {
     }
   }
 
+  claim if succeeds {
+    Withdrawals.follow_rename(_, _, old_name, new_name) returned _
+  }
+
   if old_name == new_name { fail Refusal.same_name }
 
   misspelt = movements_naming(old_name, @view(:sender), @view(:receiver))

@@ -42,6 +42,25 @@ pub fn Withdrawals.append(edit self, folder: Path, movements: [Movement]) {
 
 // Remembers each movement that has the old name under the new one as well.
 pub fn Withdrawals.follow_rename(edit self, folder: Path, old_name: Name, new_name: Name) {
+  // Each movement's new spelling is added, unless it's remembered already.
+  claim if succeeds {
+    last Withdrawals.load(record, _) returned remembered
+      and record == old self
+      and every movement in remembered {
+        remembered.has(movement.renamed(old_name, new_name))
+          or any Withdrawals.append(_, _, added) returned _ {
+            added.has(movement.renamed(old_name, new_name))
+          }
+      }
+  }
+
+  // Nothing else is, since an import would then skip a movement that was never withdrawn.
+  claim before Withdrawals.append(_, _, added) {
+    last Withdrawals.load returned remembered and every spelling in added {
+      any movement in remembered { spelling == movement.renamed(old_name, new_name) }
+    }
+  }
+
   remembered = @load(folder)
   respelt = remembered
     .filter(movement => movement.names(old_name))
