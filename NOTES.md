@@ -53,6 +53,7 @@ None.
 - A carriage return by itself in a cell is a line break too. A file's first line break is reported
   ahead of any other fault in its headings or rows.
 - Names and references can't be empty, have a control character, or begin or end with a space.
+- Names are printed exactly, even in CSV, where a spreadsheet would take `=1+1` for a formula.
 - A movement can't arrive before it leaves, or go from a property to itself. Dates in the future
   are accepted.
 - Adding an exact repeat of a movement does nothing, so it's safe to run an interrupted `add` or
@@ -66,6 +67,7 @@ None.
   by hand does. So `import`, `status` and `merge` count the old spellings as withdrawn movements.
 - A rename goes ahead even if it makes a movement the same as one that was once withdrawn, as
   renaming back always does.
+- A rename that joins two properties prints the same as any other.
 - Renaming a property to itself is refused as that, whether or not a movement names it.
 - Each change begins by removing the logs and sealed files that an interrupted one left. If a file
   can't be removed, it says so and goes on.

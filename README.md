@@ -64,6 +64,9 @@ if any cell or heading has a line break, even a real note in a column that's ign
 a ditto mark (`"`) opens a quoted cell, which would swallow the rows below it. The message gives the
 line on which the row begins.
 
+**Check that a file is whole before you import it.** If its last row is cut off after the comma
+before `arrived`, that movement is read as arriving on the day that it left.
+
 ## Tracing an outbreak
 Ash was infectious from 3 to 6 January, and Fir has been since the 7th. Mart is a saleyard, where
 stock stays for one night at most.
@@ -208,6 +211,11 @@ flock . sh -ec '
 backup fails, it says so, and `backup` is the last copy that passed its check. If it's cut off
 between the two moves, that copy is in `backup.outgoing`, so rename it to `backup`.
 
+- **Leave a change that's waiting for a backup to wait,** though it tells you to end the run that
+  has the lock. It goes ahead once the copy is made.
+- **A copy made of hard links, as by `cp -al`, is unsafe.** It shares the store's files, so a change
+  to either can damage the other and lose movements.
+
 To restore it, **stop every command that uses the store,** and put a checked copy of the backup in
 its place.
 
@@ -234,6 +242,8 @@ again.
 **Every change since the backup is then lost, including withdrawals,** so make those again. Putting
 an older manifest and its files back in the store's own folder is a restore too. `verify` passes,
 and the next change, even a refused one, removes the segments that were sealed since.
+
+A store that has lost its file of withdrawals, 000000.withdrawn, is mended by restoring a backup.
 
 ## How it's stored
 New movements go in a log. A segment has the same movements in three sealed files: by sender, by
@@ -353,4 +363,6 @@ them. Tests set off each check, and `verify`'s checks of order, indexes, content
 - Commands can run at once, and readers don't hold up a change.
 - Damage gives an error, and never a wrong answer.
 - Putting back an older manifest and its files restores a backup.
-- Reading the input and printing the answers.
+- The commands above for a backup and a restore, just as they're printed, with each of their calls
+  failing or killed. They aren't tested with power cuts.
+- Reading the input and printing the answers, and refusing a line break or a repeated option.

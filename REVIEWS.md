@@ -1,4 +1,6 @@
 # Reviews
+All the bugs below have been fixed, and the owner has settled all the questions. README.md and
+NOTES.md say what holds today.
 
 ## 2027-01-07, at 16e9304
 No bug was found in the program itself. README.md's commands for a backup lose data in two ways.
