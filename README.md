@@ -264,7 +264,8 @@ two million movements inside the four weeks, it took 7 s forward, and 12 s and 1
 
 Renaming a property with 20,000 of five million movements took under 0.5 s, and one with a million
 took 5 s and 520 MB. Renamed movements go in the log, which every command reads. That added 0.02 s
-to a trace for the 20,000, and 1 s for the million, so `seal` and `merge` after one that large.
+to a trace for the 20,000, and 1 s for the million, so `seal` and `merge` after one that large. A
+rename also loads all the withdrawals, as an import does.
 
 ## What's proved, and what isn't
 The proofs are about commands that succeed. That a valid command does succeed is only tested.
