@@ -182,7 +182,7 @@ $ movegraph farms forward Ash --brief
   live movement is still a repeat, and `add` still puts a withdrawn one back.
 
 That last rule has limits:
-- **A respelt row counts as new unless a rename has followed its withdrawal.** So it's added if the
+- **A withdrawal only follows renames that are made after it.** So its respelt row is added if the
   name was only put right in the file, or if the rename was refused, as it is when all of OLD's
   movements have been withdrawn. Renames made by versions without this rule aren't followed either.
   Withdraw the row once more, and that lasts.
@@ -235,9 +235,10 @@ flock . sh -ec '
 ```
 
 Each replaced store is kept under the first free name of `db.replaced.1`, `db.replaced.2` and so on,
-which is printed. If `db` is a link to `far/real`, it stays one, and it's that folder that's replaced
-and kept, as `far/real.replaced.1`. A restore that fails or is cut off loses nothing, and can be run
-again.
+which is printed. If `db` is a link to `far/real`, it stays one, and that folder is replaced and
+kept as `far/real.replaced.1`. A restore that fails or is cut off loses nothing, and can be run
+again. Both sets of commands remove their `.incoming` and `.outgoing` folders, so keep nothing of
+your own under those names.
 
 **Every change since the backup is then lost, including withdrawals,** so make those again. Putting
 an older manifest and its files back in the store's own folder is a restore too. `verify` passes,
