@@ -612,6 +612,35 @@ test "a rename doesn't count a withdrawn movement, or touch its correction" with
   })
 }
 
+test "a renamed movement moves to the log, and a refusal then changes nothing" with scenarios {
+  file = """
+    arrived,receiver,sender,reference,departed\r
+    2027-02-02,Birch,Ash,T1,2027-02-01\r
+    ,Cedar,Birch,T2,2027-02-03\r
+    2027-02-04,"Dale, Top",Ash,T3,2027-01-30\r
+    2027-02-03,Cedar,Birch,T2,2027-02-03\r
+
+    """
+
+  with_store([], () => {
+    expect imported(file) == "added 3 movements, and skipped 1 repeat\n"
+    expect output("seal") == "sealed 3 movements\n"
+    expect output("rename Cedar Elm") == "renamed Cedar to Elm in 1 movement\n"
+    expect run_command("db withdraw T1 T9") == refusal("no movement has the reference T9")
+    expect run_command("db add T2 Birch Cedar 2027-02-03")
+      == refusal("two different movements have the reference T2")
+    expect output("status")
+      == "segment 2: 3 movements from 2027-01-30 to 2027-02-04, 1 withdrawn\nlog: 1 movement\n"
+    expect output("list --by sender") == """
+      reference,sender,receiver,departed,arrived
+      T3,Ash,"Dale, Top",2027-01-30,2027-02-04
+      T1,Ash,Birch,2027-02-01,2027-02-02
+      T2,Birch,Elm,2027-02-03,2027-02-03
+
+      """
+  })
+}
+
 test "a rename isn't an alias, and can be made again or undone" with scenarios {
   with_misspelling(() => {
     before = output("list")
