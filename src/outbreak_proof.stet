@@ -2,14 +2,14 @@
 part of outbreak_search
 
 // Whether each chain has one movement, which was read and can start a chain.
-spec fn are_first(yards: Yards, chains: [Chain]) -> Bool {
+spec fn are_first(junctions: Junctions, chains: [Chain]) -> Bool {
   every chain in chains {
-    is_sound(yards.outbreak, [], chain) and yards.was_given(chain.movement)
+    is_sound(junctions.outbreak, [], chain) and junctions.was_given(chain.movement)
   }
 }
 
 spec fn Search.can_add(self, chain: Chain) -> Bool {
-  is_sound(@found.outbreak, @found.chains, chain) and @yards.was_given(chain.movement)
+  is_sound(@found.outbreak, @found.chains, chain) and @junctions.was_given(chain.movement)
 }
 
 spec fn Search.accepts(self, chains: [Chain]) -> Bool {
@@ -18,12 +18,12 @@ spec fn Search.accepts(self, chains: [Chain]) -> Bool {
 
 // Every chain that has been found is made of movements that were read, and has been sent on.
 spec fn Search.is_in_step(self) -> Bool {
-  identical(@found.outbreak, @yards.outbreak)
-    and every chain in @found.chains { @yards.was_given(chain.movement) }
+  identical(@found.outbreak, @junctions.outbreak)
+    and every chain in @found.chains { @junctions.was_given(chain.movement) }
     and every chain in @found.chains {
-      if @yards.outbreak.has_room_after(chain.score.steps) {
+      if @junctions.outbreak.has_room_after(chain.score.steps) {
         any score: Score {
-          score.is_next_after(chain.score) and @yards.has_passed(chain.movement, score)
+          score.is_next_after(chain.score) and @junctions.has_passed(chain.movement, score)
         }
       }
     }
@@ -34,29 +34,31 @@ spec fn includes(chains: [Chain], movement: Movement, score: Score) -> Bool {
 }
 
 // Whether the movement could be stored, and would start a chain with this score.
-spec fn is_start(yards: Yards, movement: Movement, score: Score) -> Bool {
-  yards.outbreak.cases.get(score.case) is some(case)
-    and yards.counts(movement)
-    and yards.outbreak.can_start(case, movement)
-    and score == first_score(yards.outbreak, score.case, movement)
+spec fn is_start(junctions: Junctions, movement: Movement, score: Score) -> Bool {
+  junctions.outbreak.cases.get(score.case) is some(case)
+    and junctions.counts(movement)
+    and junctions.outbreak.can_start(case, movement)
+    and score == first_score(junctions.outbreak, score.case, movement)
 }
 
 // Whether `chains` has every start of the first `count` cases.
-spec fn has_starts(yards: Yards, count: Int, chains: [Chain]) -> Bool {
+spec fn has_starts(junctions: Junctions, count: Int, chains: [Chain]) -> Bool {
   every movement: Movement, score: Score {
-    if score.case < count and is_start(yards, movement, score) { includes(chains, movement, score) }
+    if score.case < count and is_start(junctions, movement, score) {
+      includes(chains, movement, score)
+    }
   }
 }
 
 // Whether the search has to record a chain with this movement and score.
-spec fn is_due(yards: Yards, movement: Movement, score: Score) -> Bool {
-  is_start(yards, movement, score) or yards.has_sent(movement, score)
+spec fn is_due(junctions: Junctions, movement: Movement, score: Score) -> Bool {
+  is_start(junctions, movement, score) or junctions.has_sent(movement, score)
 }
 
 // Whether every chain that's due has been recorded, or is waiting in this round or the next.
 spec fn Search.lacks_only(self, round: [Chain], next: [Chain]) -> Bool {
   every movement: Movement, score: Score {
-    if is_due(@yards, movement, score) {
+    if is_due(@junctions, movement, score) {
       includes(@found.chains, movement, score)
         or includes(round, movement, score)
         or includes(next, movement, score)
@@ -67,7 +69,7 @@ spec fn Search.lacks_only(self, round: [Chain], next: [Chain]) -> Bool {
 spec fn Search.should_find(self, case: Case, chain: [Movement], property: Str) -> Bool {
   @found.outbreak.cases.has(case)
     and @found.outbreak.allows(case, chain, property)
-    and chain.all(link => @yards.counts(link))
+    and chain.all(link => @junctions.counts(link))
 }
 
 // Returns the movement that a search takes after this many of the chain's others.
@@ -109,7 +111,7 @@ proof fn follows(
   movement = link_after(outbreak.direction, chain, score.steps - 1)
   if score.steps == 1 {
     // The case's own movements all start chains, so this one is its own rival.
-    prove is_start(search.yards, movement, score)
+    prove is_start(search.junctions, movement, score)
   } else {
     shorter = Score { ..score, steps: score.steps - 1 }
     follows(search, chain, property, shorter, excluded)
@@ -130,19 +132,21 @@ proof fn goes_on(
   require search.is_in_step() and search.lacks_only([], [])
   require search.has_rival(previous, shorter, excluded) and score.is_next_after(shorter)
   require search.found.outbreak.has_room_after(shorter.steps)
-  require search.found.outbreak.can_follow(previous, movement) and search.yards.counts(movement)
+  require search.found.outbreak.can_follow(previous, movement) and search.junctions.counts(movement)
   claim search.has_rival(movement, score, excluded)
 
   prove any onward: Score {
-    onward.case != excluded and onward.beats(score) and search.yards.has_passed(previous, onward)
+    onward.case != excluded
+      and onward.beats(score)
+      and search.junctions.has_passed(previous, onward)
   }
 
   prove every onward: Score {
     if onward.case != excluded
         and onward.beats(score)
-        and search.yards.has_passed(previous, onward) {
+        and search.junctions.has_passed(previous, onward) {
       any sent: Score {
-        search.yards.has_sent(movement, sent) and sent.case != excluded and sent.beats(onward)
+        search.junctions.has_sent(movement, sent) and sent.case != excluded and sent.beats(onward)
       }
     }
   }

@@ -1,12 +1,12 @@
 // Traces all of an outbreak's cases at once, in rounds that each make the chains one movement
 // longer. It reads a property's movements only when a chain can go on from there.
 import ./exposures { Chain, Exposures, first_score, is_sound }
+import ./junctions { Junctions }
 import ./movement { Movement, Name }
 import ./outbreak { Case, Outbreak }
 import ./query { Answers, Direction, could_be_stored, was_supplied }
 import ./score { Score }
 import ./search { adds_what_was_read, ask }
-import ./yards { Yards }
 
 part outbreak_proof
 
@@ -36,12 +36,12 @@ pub fn find_exposures<E>(outbreak: Outbreak, read: fn(Str) -> List<Movement> fai
   // The answers are just what `read` returned.
   claim if succeeds { adds_what_was_read(Answers(), result.answers) }
 
-  var search = Search { found: Exposures(outbreak), yards: Yards(outbreak) }
-  var round = first_round(edit search.yards, read)
+  var search = Search { found: Exposures(outbreak), junctions: Junctions(outbreak) }
+  var round = first_round(edit search.junctions, read)
   while not round.is_empty() {
-    invariant identical(search.yards.outbreak, outbreak) and search.is_in_step()
+    invariant identical(search.junctions.outbreak, outbreak) and search.is_in_step()
     invariant search.accepts(round) and search.lacks_only(round, [])
-    invariant adds_what_was_read(Answers(), search.yards.answers)
+    invariant adds_what_was_read(Answers(), search.junctions.answers)
 
     sort_round(outbreak.direction, edit round)
     round = search.next_round(round, read)
@@ -56,12 +56,12 @@ pub fn find_exposures<E>(outbreak: Outbreak, read: fn(Str) -> List<Movement> fai
   }
 
   var found = take search.found
-  found.answers = search.yards.answers
+  found.answers = search.junctions.answers
   found
 }
 
-// Brings each property's chains together, so that its yard is fetched from memory just once. The
-// best go first, which lets the yard turn most of the others away.
+// Brings each property's chains together, so that its junction is fetched from memory just once.
+// The best go first, which lets the junction turn most of the others away.
 fn sort_round(direction: Direction, edit round: [Chain]) {
   claim is_permutation(round, old round)
 
@@ -71,24 +71,33 @@ fn sort_round(direction: Direction, edit round: [Chain]) {
 }
 
 // Returns every chain of one movement.
-fn first_round<E>(edit yards: Yards, read: fn(Str) -> List<Movement> fails E) -> List<Chain> {
-  claim if succeeds { yards.comes_after(old yards) and are_first(yards, result) }
-  claim if succeeds { has_starts(yards, yards.outbreak.cases.size, result) }
+fn first_round<E>(
+  edit junctions: Junctions,
+  read: fn(Str) -> List<Movement> fails E,
+) -> List<Chain> {
+  claim if succeeds {
+    junctions.comes_after(old junctions) and are_first(junctions, result)
+  }
+
+  claim if succeeds { has_starts(junctions, junctions.outbreak.cases.size, result) }
   claim every movement: Movement, score: Score {
     if succeeds {
-      yards.has_sent(movement, score) == (old yards).has_sent(movement, score)
+      junctions.has_sent(movement, score) == (old junctions).has_sent(movement, score)
     }
   }
 
-  claim if succeeds { adds_what_was_read(old yards.answers, yards.answers) }
+  claim if succeeds { adds_what_was_read(old junctions.answers, junctions.answers) }
 
-  outbreak = copy yards.outbreak
+  outbreak = copy junctions.outbreak
   var chains = List<Chain>()
   for at, case in outbreak.cases {
-    invariant has_starts(yards, at, chains)
+    invariant has_starts(junctions, at, chains)
 
-    if not yards.has_read(case.property) { yards.add(case.property, ask(case.property, read)) }
-    chains.append(yards.starts(case).map(movement => {
+    if not junctions.has_read(case.property) {
+      junctions.add(case.property, ask(case.property, read))
+    }
+
+    chains.append(junctions.starts(case).map(movement => {
       Chain { movement, previous: none, score: first_score(outbreak, at, movement) }
     }))
   }
@@ -96,7 +105,7 @@ fn first_round<E>(edit yards: Yards, read: fn(Str) -> List<Movement> fails E) ->
   chains
 }
 
-type Search { found: Exposures, yards: Yards }
+type Search { found: Exposures, junctions: Junctions }
 
 // Records a round's chains. Returns those that have one more movement, and could still matter.
 fn Search.next_round<E>(
@@ -107,10 +116,12 @@ fn Search.next_round<E>(
   proved require @is_in_step() and @accepts(round) and @lacks_only(round, [])
   claim if succeeds { @lacks_only(result, []) }
   claim if succeeds {
-    @is_in_step() and @accepts(result) and @yards.comes_after(old @yards)
+    @is_in_step() and @accepts(result) and @junctions.comes_after(old @junctions)
   }
 
-  claim if succeeds { adds_what_was_read(old @yards.answers, @yards.answers) }
+  claim if succeeds {
+    adds_what_was_read(old @junctions.answers, @junctions.answers)
+  }
 
   var longer = List<Chain>()
   for done, chain in round {
@@ -129,23 +140,25 @@ fn Search.extend<E>(
 ) -> List<Chain> {
   proved require @is_in_step() and @can_add(chain)
   claim if succeeds {
-    @is_in_step() and @accepts(result) and @yards.comes_after(old @yards)
+    @is_in_step() and @accepts(result) and @junctions.comes_after(old @junctions)
   }
 
   claim if succeeds { @found.chains == old @found.chains + [chain] }
   claim every movement: Movement, score: Score {
-    if succeeds and is_due(@yards, movement, score) {
-      is_due(old @yards, movement, score) or includes(result, movement, score)
+    if succeeds and is_due(@junctions, movement, score) {
+      is_due(old @junctions, movement, score) or includes(result, movement, score)
     }
   }
 
-  claim if succeeds { adds_what_was_read(old @yards.answers, @yards.answers) }
+  claim if succeeds {
+    adds_what_was_read(old @junctions.answers, @junctions.answers)
+  }
 
   at = @found.add(chain)
   if not @found.outbreak.has_room_after(chain.score.steps) { return [] }
 
   property = @found.outbreak.direction.far(chain.movement)
-  if not @yards.has_read(property) { @yards.add(property, ask(property, read)) }
+  if not @junctions.has_read(property) { @junctions.add(property, ask(property, read)) }
   score = Score { ..chain.score, steps: chain.score.steps + 1 }
-  @yards.send(chain.movement, score).map(movement => Chain { movement, previous: at, score })
+  @junctions.send(chain.movement, score).map(movement => Chain { movement, previous: at, score })
 }

@@ -8,6 +8,7 @@ import io
 import ./backlog
 import ./contacts { Contacts }
 import ./exposures { Exposures }
+import ./junctions
 import ./log { Entry }
 import ./manifest { Manifest }
 import ./movement { Movement, Name, Span, all_time }
@@ -20,7 +21,6 @@ import ./segment { Segment }
 import ./summary { Summary }
 import ./view { Images, View }
 import ./withdrawals { Withdrawals }
-import ./yards
 
 part store/publishing
 part store/adding, store/withdrawing, store/renaming, store/sealing, store/tracing

@@ -71,7 +71,7 @@ fn outbreak_in(adjacency: View, asked: Outbreak) -> Exposures {
 
   // Each answer has all of the property's movements that arrived within reach, and none that was
   // withdrawn.
-  claim before yards.Yards.add(_, property, answer) {
+  claim before junctions.Junctions.add(_, property, answer) {
     every images: Images, movement: Movement {
       if adjacency.reads_from(images) {
         answer.has(movement)

@@ -1,4 +1,5 @@
-// The movements that an outbreak's chains can take from one property, and which chains have.
+// A junction is any one property as an outbreak's search sees it: the movements that chains can go
+// on by, and which chains have.
 import ./movement { Movement }
 import ./query { Direction }
 import ./score { Score }
@@ -11,7 +12,7 @@ spec fn Batch.has(self, movement: Movement) -> Bool {
 }
 
 // Times are the trace's own, so going backward, a lower one is a later day.
-pub type Yard {
+pub type Junction {
   pub readonly direction: ProofOnly<Direction>,
   pub readonly max_stay: Size?,  // Only a market has this.
   batches: List<Batch>,
@@ -35,18 +36,18 @@ spec fn have_waited(batches: [Batch]) -> Bool {
   }
 }
 
-pub spec fn Yard.has(self, movement: Movement) -> Bool {
+pub spec fn Junction.has(self, movement: Movement) -> Bool {
   any batch in @batches { batch.has(movement) }
 }
 
 // Whether a chain that came at `time` can go on by `movement`.
-pub spec fn Yard.offers(self, movement: Movement, time: Int) -> Bool {
+pub spec fn Junction.offers(self, movement: Movement, time: Int) -> Bool {
   stay = @direction.start(movement) - time
   @has(movement) and stay >= 0 and (@max_stay is not some(days) or stay <= days)
 }
 
 // Whether a chain with this score has gone by the movement.
-pub spec fn Yard.has_sent(self, movement: Movement, score: Score) -> Bool {
+pub spec fn Junction.has_sent(self, movement: Movement, score: Score) -> Bool {
   has_sent(@batches, movement, score)
 }
 
@@ -56,13 +57,17 @@ spec fn has_sent(batches: [Batch], movement: Movement, score: Score) -> Bool {
 
 // Whether a chain that's as good as `score`, and isn't from the case `excluded`, has gone by the
 // movement.
-pub spec fn Yard.has_rival(self, movement: Movement, score: Score, excluded: Int) -> Bool {
+pub spec fn Junction.has_rival(self, movement: Movement, score: Score, excluded: Int) -> Bool {
   any rival: Score {
     @has_sent(movement, rival) and rival.case != excluded and rival.beats(score)
   }
 }
 
-pub fn Yard.new(direction: Direction, max_stay: Size?, take movements: List<Movement>) -> Yard {
+pub fn Junction.new(
+  direction: Direction,
+  max_stay: Size?,
+  take movements: List<Movement>,
+) -> Junction {
   claim result.direction == direction and result.max_stay == max_stay
   claim every movement: Movement { result.has(movement) == (old movements).has(movement) }
   claim every movement: Movement, score: Score { not result.has_sent(movement, score) }
@@ -86,10 +91,10 @@ pub fn Yard.new(direction: Direction, max_stay: Size?, take movements: List<Move
     batches[batches.size - 1].movements.push(Frozen.of(movement))
   }
 
-  Yard { direction: proof_only(direction), max_stay, batches }
+  Junction { direction: proof_only(direction), max_stay, batches }
 }
 
-pub fn Yard.movements(self) -> List<Frozen<Movement>> {
+pub fn Junction.movements(self) -> List<Frozen<Movement>> {
   claim every movement: Movement {
     (any held in result { held.value == movement }) == @has(movement)
   }
@@ -99,7 +104,7 @@ pub fn Yard.movements(self) -> List<Frozen<Movement>> {
 
 // Sends on a chain that came at `time`, and will then have `score`. Returns the movements that it's
 // in time for, apart from those by which better chains have gone.
-pub fn Yard.send(edit self, time: Int, score: Score) -> List<Frozen<Movement>> {
+pub fn Junction.send(edit self, time: Int, score: Score) -> List<Frozen<Movement>> {
   claim @direction == old @direction and @max_stay == old @max_stay
   claim every movement: Movement { @has(movement) == (old self).has(movement) }
   claim every held in result { (old self).offers(held, time) }
