@@ -2,74 +2,74 @@
 import ./movement { Day, Movement, Name }
 import ./query { Answers, Query }
 
-// A chain, as its movement that's farthest from the farm and the step that has the rest. Chains
-// share their steps, so they take no more memory than the movements do.
-pub data Step { movement: Movement, previous: Size?, contact: Day }
+// A chain, as its movement that's farthest from the farm and the position of the chain that has the
+// rest. So the chains take no more memory than their movements do.
+pub data Chain { movement: Movement, previous: Size?, contact: Day }
 
 pub type Contacts {
   pub readonly query: Query,
-  pub readonly steps: List<Step> = [],
-  earliest: Map<Name, Size> = Map(),  // For each property, the step with its earliest contact.
+  pub readonly chains: List<Chain> = [],
+  earliest: Map<Name, Size> = Map(),  // For each property, the chain with its earliest contact.
   pub answers: ProofOnly<Answers> = proof_only(Answers()),
 }
-  claim every at in 0..@steps.size { is_sound(@query, @steps, at) }
+  claim every at in 0..@chains.size { is_sound(@query, @chains, at) }
   claim every property, at in @earliest {
-    at < @steps.size and @query.direction.far(@steps[at].movement) == property
+    at < @chains.size and @query.direction.far(@chains[at].movement) == property
   }
 
-// Whether `movement` can come next after the step `previous`, or first if that's none.
-pub spec fn can_follow(query: Query, steps: [Step], previous: Size?, movement: Movement) -> Bool {
+// Whether `movement` can come next after the chain at `previous`, or first if that's none.
+pub spec fn can_follow(query: Query, chains: [Chain], previous: Size?, movement: Movement) -> Bool {
   direction = query.direction
   movement.arrived_within(query.window) and match previous {
     none => direction.near(movement) == query.farm
-    some(at) => at < steps.size
-      and direction.near(movement) == direction.far(steps[at].movement)
-      and direction.start(movement) >= direction.end(steps[at].movement)
+    some(at) => at < chains.size
+      and direction.near(movement) == direction.far(chains[at].movement)
+      and direction.start(movement) >= direction.end(chains[at].movement)
   }
 }
 
 // A contact is made when the stock ends its journey. Going backward, that's at the farm.
-pub spec fn contact_by(query: Query, steps: [Step], previous: Size?, movement: Movement) -> Day {
-  if query.direction is :backward and previous is some(at) and at < steps.size {
-    steps[at].contact
+pub spec fn contact_by(query: Query, chains: [Chain], previous: Size?, movement: Movement) -> Day {
+  if query.direction is :backward and previous is some(at) and at < chains.size {
+    chains[at].contact
   } else {
     movement.arrived
   }
 }
 
-spec fn is_sound(query: Query, steps: [Step], at: Int) -> Bool {
-  Step { movement, previous, contact } = steps.get(at) else return false
+spec fn is_sound(query: Query, chains: [Chain], at: Int) -> Bool {
+  Chain { movement, previous, contact } = chains.get(at) else return false
   (previous is not some(before) or before < at)
-    and can_follow(query, steps, previous, movement)
-    and contact == contact_by(query, steps, previous, movement)
+    and can_follow(query, chains, previous, movement)
+    and contact == contact_by(query, chains, previous, movement)
 }
 
 pub fn Contacts.new(query: Query) -> Contacts { Contacts { query } }
 
-// Extends the chain at step `previous`, or begins one at the farm. Returns the new step.
+// Extends the chain at `previous`, or begins one at the farm. Returns the new chain's position.
 pub fn Contacts.add(edit self, take movement: Movement, previous: Size?) -> Size {
-  proved require can_follow(@query, @steps, previous, movement)
-  spec made = contact_by(old @query, old @steps, previous, old movement)
-  claim @query == old @query and result == old @steps.size
-  claim @steps == old @steps + [Step { movement, previous, contact: made }]
+  proved require can_follow(@query, @chains, previous, movement)
+  spec made = contact_by(old @query, old @chains, previous, old movement)
+  claim @query == old @query and result == old @chains.size
+  claim @chains == old @chains + [Chain { movement, previous, contact: made }]
   claim @is_reached_by(@query.direction.far(movement), made)
   claim @keeps_contacts(old self)
 
   contact = if @query.direction is :backward and previous is some(at) {
-    @steps[at].contact
+    @chains[at].contact
   } else {
     movement.arrived
   }
 
-  step = @steps.size
+  position = @chains.size
   property = @query.direction.far(movement)
-  if @day(property) is not some(day) or contact < day { @earliest[property] = step }
-  @steps.push(Step { movement, previous, contact })
-  step
+  if @day(property) is not some(day) or contact < day { @earliest[property] = position }
+  @chains.push(Chain { movement, previous, contact })
+  position
 }
 
 // Returns the day of the property's earliest contact, or none if it has had none.
-pub fn Contacts.day(self, property: Str) -> Day? { @steps[try @earliest.get(property)].contact }
+pub fn Contacts.day(self, property: Str) -> Day? { @chains[try @earliest.get(property)].contact }
 
 pub spec fn Contacts.is_reached_by(self, property: Str, deadline: Int) -> Bool {
   @day(property) is some(day) and day <= deadline
@@ -77,7 +77,7 @@ pub spec fn Contacts.is_reached_by(self, property: Str, deadline: Int) -> Bool {
 
 // Whether the movement is in any of the chains.
 pub spec fn Contacts.has_used(self, movement: Movement) -> Bool {
-  any step in @steps { step.movement == movement }
+  any chain in @chains { chain.movement == movement }
 }
 
 // Whether no contact has been lost since `before`, or has become later.
@@ -99,17 +99,17 @@ pub fn Contacts.chain(self, property: Str) -> List<Movement> {
   spec direction = @query.direction
   var chain = List<Movement>(), next: Size? = @earliest.get(property)
   while next is some(at) {
-    invariant next is not some(step) or step < @steps.size
+    invariant next is not some(rest) or rest < @chains.size
     invariant if chain.is_empty() {
       next == @earliest.get(property)
     } else {
       direction.far(chain[0]) == property
-        and can_follow(@query, @steps, next, chain[chain.size - 1])
+        and can_follow(@query, @chains, next, chain[chain.size - 1])
         and @day(property)
           == if direction is :forward {
             chain[0].arrived
           } else {
-            contact_by(@query, @steps, next, chain[chain.size - 1])
+            contact_by(@query, @chains, next, chain[chain.size - 1])
           }
     }
 
@@ -119,8 +119,8 @@ pub fn Contacts.chain(self, property: Str) -> List<Movement> {
         and direction.end(chain[i]) <= direction.start(chain[i - 1])
     }
 
-    chain.push(@steps[at].movement)
-    next = @steps[at].previous
+    chain.push(@chains[at].movement)
+    next = @chains[at].previous
   }
 
   if @query.direction is :forward { chain.reverse() }
@@ -131,7 +131,7 @@ pub fn Contacts.chain(self, property: Str) -> List<Movement> {
 pub fn Contacts.list(self) -> List<(Day, Name)> {
   claim every property: Name, day: Day { result.has((day, property)) == (@day(property) == day) }
 
-  var listed = @earliest.map((property, step) => (@steps[step].contact, property))
+  var listed = @earliest.map((property, at) => (@chains[at].contact, property))
   listed.sort()
   listed
 }

@@ -3,9 +3,9 @@ import ./contacts { Contacts }
 import ./movement { Movement, Name }
 import ./query { Query }
 
-// The trace being at a property, by the chain at `step`, or at the farm if that's none. The time is
-// the trace's own, so going backward, a lower one is a later day.
-pub data Visit { time: Int, step: Size? }
+// The trace being at a property, by the chain in that position, or at the farm if that's none. The
+// time is the trace's own, so going backward, a lower one is a later day.
+pub data Visit { time: Int, chain: Size? }
 
 fn is_sooner(a: Visit, b: Visit) -> Bool { a.time < b.time }
 
@@ -31,19 +31,19 @@ pub type Frontier {
       )
   }
   claim if @found.query.direction is :backward {
-    every step in @found.steps { step.contact <= -@farm_time }
+    every chain in @found.chains { chain.contact <= -@farm_time }
   }
 
 // Whether the visit's chain has been found, and ends at the visit's time.
 pub spec fn is_real(found: Contacts, farm_time: Int, visit: Visit) -> Bool {
   if visit.time < farm_time { return false }
-  at = visit.step else return true
-  at < found.steps.size and visit.time == found.query.direction.end(found.steps[at].movement)
+  at = visit.chain else return true
+  at < found.chains.size and visit.time == found.query.direction.end(found.chains[at].movement)
 }
 
 pub fn property_of(found: Contacts, visit: Visit) -> read Name {
-  at = visit.step else return found.query.farm
-  found.query.direction.far(found.steps[at].movement)
+  at = visit.chain else return found.query.farm
+  found.query.direction.far(found.chains[at].movement)
 }
 
 // The time of the soonest visit to the property, whether it has been made or only planned.
@@ -82,7 +82,7 @@ pub fn Frontier.plan_farm_visit(edit self, time: Int) {
     if @visited_at(property) is some(visited) { (old self).visited_at(property) == visited }
   }
 
-  visit = Visit { time, step: none }
+  visit = Visit { time, chain: none }
   @farm_time = proof_only(time)
   @soonest[@found.query.farm] = visit
   @queue.push(visit, is_sooner)
@@ -125,7 +125,7 @@ pub fn Frontier.follow(edit self, take movement: Movement, from: Visit) {
   if @soonest.get(direction.far(movement)) is some(earlier) and earlier.time <= time { return }
 
   property = copy direction.far(movement)
-  visit = Visit { time, step: @found.add(movement, from.step) }
+  visit = Visit { time, chain: @found.add(movement, from.chain) }
   @soonest[property] = visit
   @queue.push(visit, is_sooner)
 }

@@ -12,7 +12,7 @@ pub fn Store.trace(self, query: Query) -> Contacts {
   }
 
   found = trace_in(@adjacency(query.direction, query.window), query)
-  if found.steps.is_empty() { @check_known([query.farm]) }
+  if found.chains.is_empty() { @check_known([query.farm]) }
   found
 }
 
