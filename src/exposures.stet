@@ -1,4 +1,4 @@
-// The answer to the trace of an outbreak: each property's contact, and a chain that makes it.
+// The answer to the trace of an outbreak: each property's exposure, and a chain that makes it.
 import ./movement { Day, Movement, Name, all_time }
 import ./outbreak { Case, Outbreak }
 import ./query { Answers }
@@ -50,15 +50,16 @@ pub spec fn is_sound(outbreak: Outbreak, chains: [Chain], chain: Chain) -> Bool 
   }
 }
 
-// Whether the chain makes a contact of `property`.
+// Whether the chain ends at `property`, and isn't that property's own.
 pub spec fn exposes(outbreak: Outbreak, chain: Chain, property: Str) -> Bool {
   outbreak.direction.far(chain.movement) == property
     and chain.score.case < outbreak.cases.size
     and outbreak.cases[chain.score.case].property != property
 }
 
-// `case`, `steps` and `reference` describe the chain that's shown.
-pub data Contact { day: Day, case: Name, steps: Size, fewest_steps: Size, reference: Name }
+// A property's contact with an outbreak. `case`, `steps` and `reference` describe the chain that's
+// shown.
+pub data Exposure { day: Day, case: Name, steps: Size, fewest_steps: Size, reference: Name }
 
 pub fn Exposures.new(outbreak: Outbreak) -> Exposures { Exposures { outbreak } }
 
@@ -68,7 +69,7 @@ pub fn first_score(outbreak: Outbreak, case: Size, movement: Movement) -> Score 
   Score { day, steps: 1, case }
 }
 
-// Returns the chain's score if it goes no farther, whose day is that of the contact.
+// Returns the chain's score if it goes no farther, whose day is that of the exposure.
 fn final_score(outbreak: Outbreak, chain: Chain) -> Score {
   if outbreak.direction is :backward { return chain.score }
   Score { ..chain.score, day: chain.movement.arrived }
@@ -92,11 +93,11 @@ pub fn Exposures.add(edit self, take chain: Chain) -> Size {
   at
 }
 
-// Returns none if the property has had no contact.
-pub fn Exposures.contact(self, property: Str) -> Contact? {
+// Returns none if the property hasn't been exposed.
+pub fn Exposures.exposure(self, property: Str) -> Exposure? {
   Best { shown, shortest } = try @best.get(property)
   Score { day, steps, case } = final_score(@outbreak, @chains[shown])
-  Contact {
+  Exposure {
     day,
     case: @outbreak.cases[case].property,
     steps,
@@ -105,17 +106,17 @@ pub fn Exposures.contact(self, property: Str) -> Contact? {
   }
 }
 
-// Whether the property's contact is at least as good as `chain` from `case` would make it: no
+// Whether the property's exposure is at least as good as `chain` from `case` would make it: no
 // later, then no longer, and then from a case no later by name. Its fewest steps are no more,
 // either.
 pub spec fn Exposures.accounts_for(self, case: Case, chain: [Movement], property: Str) -> Bool {
-  contact = @contact(property) else return false
+  exposure = @exposure(property) else return false
   last = chain.last() else return false
-  contact.fewest_steps <= chain.size
-    and (contact.day < last.arrived
-      or contact.day == last.arrived
-        and (contact.steps < chain.size
-          or contact.steps == chain.size and contact.case <= case.property))
+  exposure.fewest_steps <= chain.size
+    and (exposure.day < last.arrived
+      or exposure.day == last.arrived
+        and (exposure.steps < chain.size
+          or exposure.steps == chain.size and exposure.case <= case.property))
 }
 
 // Whether the movement is in any of the chains.
@@ -125,14 +126,14 @@ pub spec fn Exposures.has_used(self, movement: Movement) -> Bool {
 
 // Returns the movements of the chain to show for the property, in the order of travel.
 pub fn Exposures.chain(self, property: Str) -> List<Movement> {
-  // The chain is allowed, and it's the one that the contact describes.
-  claim if @contact(property) is some(contact) {
+  // The chain is allowed, and it's the one that the exposure describes.
+  claim if @exposure(property) is some(exposure) {
     (any case in @outbreak.cases {
-      case.property == contact.case and @outbreak.allows(case, result, property)
+      case.property == exposure.case and @outbreak.allows(case, result, property)
     })
-      and result.size == contact.steps
-      and result[result.size - 1].arrived == contact.day
-      and contact.reference
+      and result.size == exposure.steps
+      and result[result.size - 1].arrived == exposure.day
+      and exposure.reference
         == result[if @outbreak.direction is :forward { result.size - 1 } else { 0 }].reference
   }
 
@@ -142,11 +143,11 @@ pub fn Exposures.chain(self, property: Str) -> List<Movement> {
   @movements(best.shown)
 }
 
-// A contact's fewest steps are those of an allowed chain.
+// An exposure's fewest steps are those of an allowed chain.
 pub proof fn fewest_steps_are_possible(found: Exposures, property: Name) {
-  claim if found.contact(property) is some(contact) {
+  claim if found.exposure(property) is some(exposure) {
     chain = found.movements(found.best[property].shortest)
-    chain.size == contact.fewest_steps
+    chain.size == exposure.fewest_steps
       and chain.all(link => found.has_used(link))
       and any case in found.outbreak.cases { found.outbreak.allows(case, chain, property) }
   }
@@ -197,10 +198,10 @@ fn Exposures.movements(self, position: Size) -> List<Movement> {
   movements
 }
 
-// Returns each property with the day of its contact, by day and then by name.
+// Returns each property with the day of its exposure, by day and then by name.
 pub fn Exposures.list(self) -> List<(Day, Name)> {
   claim every property: Name, day: Day {
-    result.has((day, property)) == (@contact(property)?.day == day)
+    result.has((day, property)) == (@exposure(property)?.day == day)
   }
 
   var listed =

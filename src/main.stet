@@ -186,7 +186,7 @@ fn trace_outbreak(folder: Path, direction: Direction, file: Path?, options: Outb
   found = store.read(folder, opened => opened.trace_outbreak(asked))
   io.with_stdout(print => {
     if options.csv {
-      outbreak_csv.print_contacts(found, print)
+      outbreak_csv.print_exposures(found, print)
     } else {
       report.print_contacts(found.list(), not options.brief, name => found.chain(name), print)
     }

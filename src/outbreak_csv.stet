@@ -1,8 +1,8 @@
-// An outbreak's cases, markets and contacts as CSV.
+// An outbreak's cases, markets and exposures as CSV.
 import csv
 import time
 import ./csv_input { BadInput }
-import ./exposures { Contact, Exposures }
+import ./exposures { Exposure, Exposures }
 import ./movement { Name, Span, date_of, first_day, last_day }
 import ./outbreak { Cases, Markets }
 
@@ -51,15 +51,15 @@ fn listed_twice(property: Str, line: Int) -> BadInput {
   BadInput { problem: "{property} is listed twice, on line {line}" }
 }
 
-pub fn print_contacts<E>(found: Exposures, print: fn([u8]) fails E) {
+pub fn print_exposures<E>(found: Exposures, print: fn([u8]) fails E) {
   print("date,property,case,steps,fewest_steps,reference\n")
   for (_, property) in found.list() {
-    print(row(property, found.contact(property) else panic("a listed property has a contact")))
+    print(row(property, found.exposure(property) else panic("a listed property has an exposure")))
   }
 }
 
-fn row(property: Str, contact: Contact) -> Text {
-  Contact { day, case, steps, fewest_steps, reference } = contact
+fn row(property: Str, exposure: Exposure) -> Text {
+  Exposure { day, case, steps, fewest_steps, reference } = exposure
   var line = ""
   cells: [Text; 6] = ["{date_of(day)}", property, case, "{steps}", "{fewest_steps}", reference]
   csv.add_exact_row(edit line, cells, ',', :lf)

@@ -82,22 +82,22 @@ pub fn check_answer(found: Exposures, asked: Outbreak, stored: [Movement]) {
       }
     }
 
-    expect (found.contact(farm.name) is none) == allowed.is_empty()
-    contact = found.contact(farm.name) else continue
-    listed.push((contact.day, farm.name))
-    expect allowed.min() == (contact.day, contact.steps, contact.case)
-    expect allowed.map(route => route.1).min() == contact.fewest_steps
+    expect (found.exposure(farm.name) is none) == allowed.is_empty()
+    exposure = found.exposure(farm.name) else continue
+    listed.push((exposure.day, farm.name))
+    expect allowed.min() == (exposure.day, exposure.steps, exposure.case)
+    expect allowed.map(route => route.1).min() == exposure.fewest_steps
 
     chain = found.chain(farm.name)
     (first, last) = (chain[0], chain[chain.size - 1])
-    expect chain.size == contact.steps and last.arrived == contact.day
+    expect chain.size == exposure.steps and last.arrived == exposure.day
     expect chain.all(movement => movements.has(movement))
     for i in 1..chain.size { expect connects(asked, chain[i - 1], chain[i]) }
     expect asked.cases.any(case => {
-      case.property == contact.case and joins(asked, case, farm.name, first, last)
+      case.property == exposure.case and joins(asked, case, farm.name, first, last)
     })
 
-    expect contact.reference == (if asked.direction is :forward { last } else { first }).reference
+    expect exposure.reference == (if asked.direction is :forward { last } else { first }).reference
   }
 
   expect found.list().map(((day, property)) => "{day} {property}")

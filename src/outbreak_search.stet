@@ -15,7 +15,7 @@ part outbreak_proof
 pub fn find_exposures<E>(outbreak: Outbreak, read: fn(Str) -> List<Movement> fails E) -> Exposures {
   claim if succeeds { identical(result.outbreak, outbreak) }
 
-  // Whatever allowed chain the store could hold, its property has a contact that's no worse.
+  // Whatever allowed chain the store could hold, its property has an exposure that's no worse.
   claim if succeeds {
     every case: Case, chain: List<Movement>, property: Name {
       if outbreak.cases.has(case)

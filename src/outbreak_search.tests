@@ -22,7 +22,7 @@ fn by_name(cases: [Case]) -> Cases { Map.of(cases, case => (case.property, case.
 // Each row is a sender, a receiver, and the days of departure and arrival.
 type Rows = List<(Name, Name, Day, Day)>
 
-// Gives each contact's day and chain, and then its fewest steps in brackets.
+// Gives each exposure's day and chain, and then its fewest steps in brackets.
 fn summary(
   direction: Direction,
   cases: List<Case>,
@@ -42,7 +42,7 @@ fn summary(
   found.list()
     .map(((day, property)) => {
       chain = found.chain(property).map(movement => movement.reference).join(",")
-      "{property} {day} by {chain} ({found.contact(property)?.fewest_steps else 0})"
+      "{property} {day} by {chain} ({found.exposure(property)?.fewest_steps else 0})"
     })
     .join("; ")
 }

@@ -331,12 +331,12 @@ test "an outbreak doesn't open a segment that its cases' dates rule out" {
   io.remove("db/000002.by-sender")
   source: Cases = Map.of_pairs([("ash", Span { first: 2, last: 5 })])
   onward = open("db").trace_outbreak(Outbreak(:forward, source, Map(), all_time, none))
-  expect onward.contact("birch")?.day == 5
+  expect onward.exposure("birch")?.day == 5
 
   io.remove("db/000004.by-receiver")
   target: Cases = Map.of_pairs([("birch", Span { first: 1, last: 4 })])
   sources = open("db").trace_outbreak(Outbreak(:backward, target, Map(), all_time, none))
-  expect sources.contact("ash")?.day == 1
+  expect sources.exposure("ash")?.day == 1
 }
 
 test "an add that seals and merges is all or nothing, wherever the power fails" {
