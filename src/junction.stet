@@ -5,6 +5,9 @@ import ./query { Direction }
 import ./score { Score }
 
 // The movements that start at one time, and the score of each chain that has gone on by them all.
+//
+// They're Frozen because many chains may take one movement, from different cases or with different
+// scores, and those then share it. A plain trace takes each movement once, so it just moves it.
 data Batch { time: Int, movements: List<Frozen<Movement>>, scores: List<Score> = [] }
 
 spec fn Batch.has(self, movement: Movement) -> Bool {

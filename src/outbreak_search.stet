@@ -4,9 +4,8 @@ import ./exposures { Chain, Exposures, first_score, is_sound }
 import ./junctions { Junctions }
 import ./movement { Movement, Name }
 import ./outbreak { Case, Outbreak }
-import ./query { Answers, Direction, could_be_stored, was_supplied }
+import ./query { Answers, Direction, adds_what_was_read, ask, could_be_stored, was_supplied }
 import ./score { Score }
-import ./search { adds_what_was_read, ask }
 
 part outbreak_proof
 

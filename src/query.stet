@@ -1,7 +1,7 @@
-// What a trace asks.
+// What a trace asks, and the terms that both searches share.
 //
 // A backward trace is a forward one with each movement turned around and time running in reverse.
-// Direction's methods do that mirroring, so that one search serves both.
+// Direction's methods do that mirroring, so that a search serves both ways.
 import ./movement { Movement, Name, Span }
 
 pub type Direction = forward | backward
@@ -41,6 +41,19 @@ pub spec fn could_be_stored(answers: Answers, direction: Direction, movement: Mo
 pub spec fn was_supplied(answers: Answers, direction: Direction, movement: Movement) -> Bool {
   asked = if direction is :forward { movement.sender } else { movement.receiver }
   answers.get(asked) is some(answer) and answer.has(movement)
+}
+
+// A claim can't name the calls of a parameter, so a search only calls its `read` from here.
+pub fn ask<E>(property: Name, read: fn(Str) -> List<Movement> fails E) -> List<Movement> {
+  read(property)
+}
+
+// Whether `after` is `before` with just the answers that `read` has returned since.
+pub spec fn adds_what_was_read(before: Answers, after: Answers) -> Bool {
+  (every ask(asked) returned answer { after.get(asked) == answer }) and every property: Name {
+    after.get(property) == before.get(property)
+      or not before.has(property) and ask(property) returned _
+  }
 }
 
 // The end of a movement that a trace comes to first.

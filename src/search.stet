@@ -3,7 +3,7 @@ import ./backlog { Backlog }
 import ./contacts { Contacts }
 import ./frontier { Frontier, Visit, is_real, property_of }
 import ./movement { Movement, Name, all_time }
-import ./query { Answers, Query, could_be_stored, was_supplied }
+import ./query { Answers, Query, adds_what_was_read, ask, could_be_stored, was_supplied }
 
 part search_proof
 
@@ -44,19 +44,6 @@ pub fn find_contacts<E>(query: Query, read: fn(Str) -> List<Movement> fails E) -
   var found = frontier.into_contacts()
   found.answers = backlog.answers
   found
-}
-
-// A claim can't name the calls of a parameter, so `read` is only called from here.
-pub fn ask<E>(property: Name, read: fn(Str) -> List<Movement> fails E) -> List<Movement> {
-  read(property)
-}
-
-// Whether `after` is `before` with just the answers that `read` has returned since.
-pub spec fn adds_what_was_read(before: Answers, after: Answers) -> Bool {
-  (every ask(asked) returned answer { after.get(asked) == answer }) and every property: Name {
-    after.get(property) == before.get(property)
-      or not before.has(property) and ask(property) returned _
-  }
 }
 
 type Search { frontier: Frontier, backlog: Backlog }
