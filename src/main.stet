@@ -10,8 +10,8 @@ import ./manifest
 import ./movement { Flaw, Movement, Name, Span, first_day, last_day }
 import ./movement_csv
 import ./order { Order }
-import ./outbreak { Markets, Outbreak, StepLimit }
-import ./outbreak_csv
+import ./outbreak/outbreak { Markets, Outbreak, StepLimit }
+import ./outbreak/outbreak_csv
 import ./query { Direction, Query }
 import ./report { movement_count }
 import ./sealed_file

@@ -1,5 +1,12 @@
 // What a trace asks, and the terms that both searches share.
 //
+// The search in trace/ serves `forward` and `backward`. There, the soonest arrival at a property
+// can go on by any movement that a later one could, so it follows each movement just once.
+//
+// The search in outbreak/ serves `outbreak`. There, a later arrival may be the only one that's
+// within a market's days or the step limit, or that's from another case. So it has to keep several
+// chains for each property, which takes more time and memory than a plain trace needs.
+//
 // A backward trace is a forward one with each movement turned around and time running in reverse.
 // Direction's methods do that mirroring, so that a search serves both ways.
 import ./movement { Movement, Name, Span }

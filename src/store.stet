@@ -5,20 +5,20 @@
 // nothing that they write counts until `change` has saved the manifest.
 import file_trees
 import io
-import ./backlog
-import ./contacts { Contacts }
-import ./exposures { Exposures }
-import ./junctions
 import ./log { Entry }
 import ./manifest { Manifest }
 import ./movement { Movement, Name, Span, all_time }
 import ./order { Order }
-import ./outbreak { Outbreak }
-import ./outbreak_search
+import ./outbreak/exposures { Exposures }
+import ./outbreak/junctions
+import ./outbreak/outbreak { Outbreak }
+import ./outbreak/outbreak_search
 import ./query { Direction, Query }
-import ./search
 import ./segment { Segment }
 import ./summary { Summary }
+import ./trace/backlog
+import ./trace/contacts { Contacts }
+import ./trace/search
 import ./view { Images, View }
 import ./withdrawals { Withdrawals }
 

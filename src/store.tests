@@ -4,8 +4,8 @@ import sim
 import system { FakeDisk }
 import tasks
 import ./model { Farm, SmallDay, Trip }
-import ./outbreak { Cases }
-import ./outbreak_model
+import ./outbreak/outbreak { Cases }
+import ./outbreak/outbreak_model
 
 with Fs, Disk, FileInfo, FileControl = FakeDisk.new()
 

@@ -1,10 +1,11 @@
 // Traces all of an outbreak's cases at once, in rounds that each make the chains one movement
 // longer. It reads a property's movements only when a chain can go on from there.
+// query.stet says why a plain trace has a search of its own.
+import ../movement { Movement, Name }
+import ../query { Answers, Direction, adds_what_was_read, ask, could_be_stored, was_supplied }
 import ./exposures { Chain, Exposures, first_score, is_sound }
 import ./junctions { Junctions }
-import ./movement { Movement, Name }
 import ./outbreak { Case, Outbreak }
-import ./query { Answers, Direction, adds_what_was_read, ask, could_be_stored, was_supplied }
 import ./score { Score }
 
 part outbreak_proof

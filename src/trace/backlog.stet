@@ -1,7 +1,7 @@
 // The movements that a trace has read, but hasn't yet been in time for. A movement leaves the
 // backlog when it's followed, so none is followed twice.
-import ./movement { Movement, Name }
-import ./query { Answers, Direction, Query, could_be_stored, was_supplied }
+import ../movement { Movement, Name }
+import ../query { Answers, Direction, Query, could_be_stored, was_supplied }
 
 pub type Backlog {
   pub readonly query: Query,

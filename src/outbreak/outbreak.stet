@@ -1,6 +1,6 @@
 // What the trace of an outbreak asks.
-import ./movement { Movement, Name, Span, all_time }
-import ./query { Direction, Query, is_chain }
+import ../movement { Movement, Name, Span, all_time }
+import ../query { Direction, Query, is_chain }
 
 // An infected property. A chain has to leave it within `dates`, or going backward, arrive there.
 pub data Case { property: Name, dates: Span }

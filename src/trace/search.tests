@@ -1,7 +1,7 @@
 import random
-import ./model { Farm, SmallDay, Trip }
-import ./movement { Day, Name, Span, all_time }
-import ./query { Direction }
+import ../model { Farm, SmallDay, Trip }
+import ../movement { Day, Name, Span, all_time }
+import ../query { Direction }
 
 fn trace_list(movements: [Movement], query: Query) -> Contacts {
   var asked = Set<Text>()

@@ -1,10 +1,10 @@
 import random
-import ./model { Farm, SmallDay, Trip }
-import ./movement { Day, Span, all_time }
+import ../model { Farm, SmallDay, Trip }
+import ../movement { Day, Span, all_time }
+import ../query { Direction, Query }
+import ../trace/search
 import ./outbreak { Case, Cases, Markets, StepLimit }
 import ./outbreak_model
-import ./query { Direction, Query }
-import ./search
 
 fn trace_list(movements: [Movement], outbreak: Outbreak) -> Exposures {
   var asked = Set<Text>()

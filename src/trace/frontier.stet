@@ -1,7 +1,7 @@
 // How soon a trace can be at each property, and the visits that it has yet to make.
+import ../movement { Movement, Name }
+import ../query { Query }
 import ./contacts { Contacts }
-import ./movement { Movement, Name }
-import ./query { Query }
 
 // The trace being at a property, by the chain in that position, or at the farm if that's none. The
 // time is the trace's own, so going backward, a lower one is a later day.

@@ -1,7 +1,7 @@
 // The answer to the trace of an outbreak: each property's exposure, and a chain that makes it.
-import ./movement { Day, Movement, Name, all_time }
+import ../movement { Day, Movement, Name, all_time }
+import ../query { Answers }
 import ./outbreak { Case, Outbreak }
-import ./query { Answers }
 import ./score { Score }
 
 // A chain, as its movement that's farthest from its case and the position of the chain that has the

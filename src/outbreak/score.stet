@@ -1,5 +1,5 @@
 // How an outbreak's chains are compared.
-import ./movement { Day }
+import ../movement { Day }
 
 // `case` is a position among the cases, which are in order of name. Going backward, `day` is when
 // the chain arrives at its case. Going forward, a chain has no date until it ends, so they all have

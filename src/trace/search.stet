@@ -1,9 +1,10 @@
 // Traces contacts in date order, reading a property's movements only when the trace reaches it.
+// query.stet says why an outbreak has a search of its own.
+import ../movement { Movement, Name, all_time }
+import ../query { Answers, Query, adds_what_was_read, ask, could_be_stored, was_supplied }
 import ./backlog { Backlog }
 import ./contacts { Contacts }
 import ./frontier { Frontier, Visit, is_real, property_of }
-import ./movement { Movement, Name, all_time }
-import ./query { Answers, Query, adds_what_was_read, ask, could_be_stored, was_supplied }
 
 part search_proof
 

@@ -1,7 +1,7 @@
 // A junction is any one property as an outbreak's search sees it: the movements that chains can go
 // on by, and which chains have.
-import ./movement { Movement }
-import ./query { Direction }
+import ../movement { Movement }
+import ../query { Direction }
 import ./score { Score }
 
 // The movements that start at one time, and the score of each chain that has gone on by them all.

@@ -1,6 +1,6 @@
 // The answer to a trace: each property's earliest contact, and a chain of movements that makes it.
-import ./movement { Day, Movement, Name }
-import ./query { Answers, Query }
+import ../movement { Day, Movement, Name }
+import ../query { Answers, Query }
 
 // A chain, as its movement that's farthest from the farm and the position of the chain that has the
 // rest. So the chains take no more memory than their movements do.

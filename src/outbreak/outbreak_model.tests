@@ -1,11 +1,11 @@
 // A slow and obvious model of an outbreak, written from the ticket. It only thinks in the order of
 // travel, and tries every pair of a first and a last movement for every case.
 import random
+import ../model { Farm }
+import ../movement { Movement, Span, all_time }
+import ../query { Direction }
 import ./exposures { Exposures }
-import ./model { Farm }
-import ./movement { Movement, Span, all_time }
 import ./outbreak { Case, Cases, Markets, Outbreak }
-import ./query { Direction }
 
 // About two of the five farms are cases, and about two are markets.
 pub fn random_outbreak(edit rng: random.Rng, direction: Direction) -> Outbreak {

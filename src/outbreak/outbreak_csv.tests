@@ -1,4 +1,4 @@
-import ./movement { all_time }
+import ../movement { all_time }
 
 const bad_name = "property: can't be empty, have a control character, or begin or end with a space"
 

@@ -1,9 +1,9 @@
 // An outbreak's cases, markets and exposures as CSV.
 import csv
 import time
-import ./csv_input { BadInput }
+import ../csv_input { BadInput }
+import ../movement { Name, Span, date_of, first_day, last_day }
 import ./exposures { Exposure, Exposures }
-import ./movement { Name, Span, date_of, first_day, last_day }
 import ./outbreak { Cases, Markets }
 
 data CaseRecord { property: Name, since: time.Date?, until: time.Date? }

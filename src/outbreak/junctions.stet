@@ -1,8 +1,8 @@
 // The junction of each property that the search of an outbreak has read.
+import ../movement { Movement, Name }
+import ../query { Answers, could_be_stored, was_supplied }
 import ./junction { Junction }
-import ./movement { Movement, Name }
 import ./outbreak { Case, Outbreak }
-import ./query { Answers, could_be_stored, was_supplied }
 import ./score { Score }
 
 pub type Junctions {
