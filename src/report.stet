@@ -28,7 +28,7 @@ pub fn status(store: Store) -> Text {
       lines.add(" from {date_of(span.first)} to {date_of(span.last)}")
     }
 
-    lines.add(", {segment.withdrawn.size} withdrawn\n")
+    lines.add(", {segment.masked.size} withdrawn\n")
   }
 
   lines + "log: {movement_count(store.logged.size)}"

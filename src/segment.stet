@@ -1,5 +1,6 @@
 // A segment is a set of movements, sealed into one file for each order: by sender for tracing
 // forward, by receiver for tracing backward, and by reference for finding one movement.
+import bytes { Bytes }
 import io
 import ./checked { Damaged, Extent }
 import ./movement { Name, all_time }
@@ -15,10 +16,14 @@ pub data Segment {
   sender_index: Extent,
   receiver_index: Extent,
   reference_index: Extent,
-  // The references of the movements that are masked. A mask belongs to its segment, so it doesn't
-  // hide a later movement that has the same reference.
-  withdrawn: Set<Name> = Set(),
+  // The references of its movements that have been withdrawn. A mask belongs to its segment, so it
+  // doesn't hide a later movement that has the same reference, and it goes when a merge replaces
+  // the segment. The lasting record is in withdrawals.stet.
+  masked: Set<Name> = Set(),
 }
+
+// Existing manifests have the mask under this name.
+pub Segment is Bytes { masked as "withdrawn" }
 
 // `fill` is called for each order, and has to add the same movements each time, in that order.
 pub fn Segment.write<E>(
@@ -61,7 +66,7 @@ fn write_file<E>(
   writer.finish()
 }
 
-pub fn Segment.live_count(self) -> Int { @summary.count - @withdrawn.size }
+pub fn Segment.live_count(self) -> Int { @summary.count - @masked.size }
 
 fn Segment.index(self, order: Order) -> Extent {
   match order {
@@ -83,9 +88,9 @@ pub fn file_name(number: Size, order: Order) -> Text { "{number.zero_pad(6)}.by-
 
 // Sums up the movements that are masked. It looks them up, and so doesn't depend on a view's
 // masking.
-pub fn Segment.withdrawn_summary(self, folder: Path) -> Summary {
-  if @withdrawn.is_empty() { return Summary {} }
-  references = @withdrawn.map(reference => reference[..]).sorted()
+pub fn Segment.masked_summary(self, folder: Path) -> Summary {
+  if @masked.is_empty() { return Summary {} }
+  references = @masked.map(reference => reference[..]).sorted()
   Summary.of(@open(folder, :reference).find(references, all_time))
 }
 
@@ -106,7 +111,7 @@ pub fn Segment.verify(self, folder: Path) {
     }
   }
 
-  if @withdrawn_summary(folder).count != @withdrawn.size {
+  if @masked_summary(folder).count != @masked.size {
     fail Damaged {
       file: @path(folder, :reference).display(),
       problem: "it lacks a movement that was withdrawn from it",

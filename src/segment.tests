@@ -64,7 +64,7 @@ test "verify names whichever file doesn't have the sealed movements" {
   io.make_folders("db")
   var segment = Segment.write("db", 2, 2, (order, edit into) => fill_with(sealed, order, edit into))
 
-  if each(false, true) { segment.withdrawn.add("W2") }
+  if each(false, true) { segment.masked.add("W2") }
   expect segment.verify("db") succeeds
 
   order = each(Order.all)
@@ -79,7 +79,7 @@ test "verify names whichever file doesn't have the sealed movements" {
 test "verify notices a mask that names a movement which the segment doesn't have" {
   io.make_folders("db")
   var segment = Segment.write("db", 2, 2, (order, edit into) => fill_with(sealed, order, edit into))
-  segment.withdrawn = Set.of(["W1", "W9"])
+  segment.masked = Set.of(["W1", "W9"])
   expect segment.verify("db") fails Damaged {
     file: "db/000002.by-reference",
     problem: "it lacks a movement that was withdrawn from it",

@@ -8,7 +8,7 @@ import ./segment { Segment }
 pub type View { pub readonly order: Order, logged: List<Movement>, files: List<MaskedFile> }
   claim @order.is_grouped(@logged) and every file in @files { file.sealed.order == @order }
 
-type MaskedFile { sealed: SealedFile, withdrawn: Set<Name> }
+type MaskedFile { sealed: SealedFile, masked: Set<Name> }
 
 // The bytes of each of a view's files. This only exists in proofs.
 pub type Images = List<List<u8>>
@@ -28,19 +28,19 @@ pub spec fn View.is_live(self, images: Images, movement: Movement) -> Bool {
 }
 
 spec fn MaskedFile.is_live(self, whole: [u8], movement: Movement) -> Bool {
-  @sealed.stores(whole, movement) and not @withdrawn.has(movement.reference)
+  @sealed.stores(whole, movement) and not @masked.has(movement.reference)
 }
 
 // Whether the view has these logged movements, and each segment's file with that segment's mask.
 pub spec fn View.is_of(self, folder: Path, segments: [Segment], logged: [Movement]) -> Bool {
   is_permutation(@logged, logged) and @files.size == segments.size and every i in 0..segments.size {
     @files[i].sealed.name() == segments[i].path(folder, @order).display()
-      and identical(@files[i].withdrawn, segments[i].withdrawn)
+      and identical(@files[i].masked, segments[i].masked)
   }
 }
 
 fn MaskedFile.mask(self, take movements: List<Movement>) -> List<Movement> {
-  movements.retain(movement => not @withdrawn.has(movement.reference))
+  movements.retain(movement => not @masked.has(movement.reference))
   movements
 }
 
@@ -56,7 +56,7 @@ pub fn View.open(
 
   order.sort(edit logged)
   files = segments.map(segment => {
-    MaskedFile { sealed: segment.open(folder, order), withdrawn: segment.withdrawn }
+    MaskedFile { sealed: segment.open(folder, order), masked: segment.masked }
   })
 
   View { order, logged, files }
@@ -121,7 +121,7 @@ spec fn View.is_ahead(self, cursor: Cursor, images: Images, movement: Movement) 
     or cursor.file is some(file)
       and file < min(@files.size, images.size)
       and @files[file].sealed.stores_from(cursor.next_block, images[file], movement)
-      and not @files[file].withdrawn.has(movement.reference)
+      and not @files[file].masked.has(movement.reference)
 }
 
 // Passes on every movement, in the view's order. It holds just one block of each file at a time.

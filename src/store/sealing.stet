@@ -61,7 +61,7 @@ pub fn Store.merge(edit self) -> Merged {
   }
 
   segments = @manifest.segments.size
-  dropped = @manifest.segments.sum(segment => segment.withdrawn.size)
+  dropped = @manifest.segments.sum(segment => segment.masked.size)
   if segments <= 1 and dropped == 0 { return Merged { segments: 0, dropped } }
   @merge_from(0)
   Merged { segments, dropped }
@@ -93,7 +93,7 @@ fn is_faithful_merge(folder: Path, sources: [Segment], merged: Summary) -> Bool 
   var sealed = Summary {}, accounted_for = merged
   for source in sources {
     sealed = sealed.plus(source.summary)
-    accounted_for = accounted_for.plus(source.withdrawn_summary(folder))
+    accounted_for = accounted_for.plus(source.masked_summary(folder))
   }
 
   accounted_for == sealed and merged.count == sources.sum(source => source.live_count())

@@ -67,7 +67,7 @@ fn mask_in(folder: Path, edit segment: Segment, references: Set<Name>) -> List<M
         if before.reads_from(images)
             and before.is_live(images, movement)
             and references.has(movement.reference) {
-          segment.withdrawn.has(movement.reference) and result.has(movement)
+          segment.masked.has(movement.reference) and result.has(movement)
         }
       }
     }
@@ -75,15 +75,15 @@ fn mask_in(folder: Path, edit segment: Segment, references: Set<Name>) -> List<M
 
   keys = references.map(reference => reference[..]).sorted()
   movements = View.open(folder, :reference, [segment], []).find(keys, all_time)
-  segment.withdrawn.extend(movements.map(movement => movement.reference))
+  segment.masked.extend(movements.map(movement => movement.reference))
   movements
 }
 
 // Whether all that has happened to the segment is that some of `references` have been masked.
 spec fn only_masks(before: Segment, after: Segment, references: Set<Name>) -> Bool {
-  identical(after, Segment { ..before, withdrawn: after.withdrawn })
-    and (every reference in before.withdrawn { after.withdrawn.has(reference) })
-    and every reference in after.withdrawn {
-      before.withdrawn.has(reference) or references.has(reference)
+  identical(after, Segment { ..before, masked: after.masked })
+    and (every reference in before.masked { after.masked.has(reference) })
+    and every reference in after.masked {
+      before.masked.has(reference) or references.has(reference)
     }
 }
