@@ -58,7 +58,7 @@ pub fn is_journey(chain: [Movement], source: Str, target: Str, day: Day) -> Bool
 }
 
 // Returns the movements as if they'd been entered under the new name.
-pub fn with_name(movements: [Movement], old_name: Name, new_name: Name) -> List<Movement> {
+pub fn respelt(movements: [Movement], old_name: Name, new_name: Name) -> List<Movement> {
   var after = copy movements
   for edit movement in after {
     if movement.sender == old_name { movement.sender = new_name }
@@ -69,13 +69,13 @@ pub fn with_name(movements: [Movement], old_name: Name, new_name: Name) -> List<
 }
 
 // Returns a store's movements after a rename, or none if that's refused.
-pub fn respelt(movements: [Movement], old_name: Name, new_name: Name) -> List<Movement>? {
+pub fn try_rename(movements: [Movement], old_name: Name, new_name: Name) -> List<Movement>? {
   for movement in movements {
     ends = [movement.sender, movement.receiver]
     if ends.has(old_name) and ends.has(new_name) { return none }
   }
 
-  after = with_name(movements, old_name, new_name)
+  after = respelt(movements, old_name, new_name)
   if after == movements { none } else { after }
 }
 
@@ -107,9 +107,9 @@ pub fn Register.withdraw(edit self, reference: Str) -> Bool {
 
 // Returns how many movements are renamed, or none if that's refused.
 pub fn Register.rename(edit self, old_name: Name, new_name: Name) -> Int? {
-  after = try respelt(@live, old_name, new_name)
+  after = try try_rename(@live, old_name, new_name)
   old_spellings = @live.filter(movement => not after.has(movement))
-  for movement in with_name(@withdrawn, old_name, new_name) + old_spellings {
+  for movement in respelt(@withdrawn, old_name, new_name) + old_spellings {
     @withdrawn.push_unique(movement)
   }
 

@@ -77,7 +77,7 @@ fn take_step(step: Step, edit expected: List<Movement>) {
       }
     }
     :rename(from, to) => {
-      if model.respelt(expected, from.name, to.name) is some(after) {
+      if model.try_rename(expected, from.name, to.name) is some(after) {
         changed = after.count(movement => not expected.has(movement))
         expect rename_in_db(from.name, to.name) == changed
         expected = after
@@ -201,7 +201,7 @@ test "an import skips just what was once added, as it was spelt or has been resp
     take_step(step, edit expected)
     match step {
       :add(batch) => spellings.extend(movements_of(batch))
-      :rename(from, to) => spellings.extend(model.with_name(spellings.keys(), from.name, to.name))
+      :rename(from, to) => spellings.extend(model.respelt(spellings.keys(), from.name, to.name))
       else => {}
     }
 
@@ -230,7 +230,7 @@ fn busy_step(edit rng: random.Rng, stored: [Movement]) -> Step {
 fn valid_renames(stored: [Movement]) -> List<Step> {
   Farm.all.flat_map(from => {
     Farm.all
-      .filter(to => model.respelt(stored, from.name, to.name) is not none)
+      .filter(to => model.try_rename(stored, from.name, to.name) is not none)
       .map(to => Step.rename(from, to))
   })
 }
@@ -415,7 +415,7 @@ test "a rename and its withdrawals are all or nothing, wherever the power fails"
     expect remembered == Set.of(earlier) and not was_acknowledged
   } else {
     check_listings(before.map(movement => Movement { ..movement, sender: "fir" }))
-    expect remembered == Set.of(before + earlier + model.with_name(earlier, "ash", "fir"))
+    expect remembered == Set.of(before + earlier + model.respelt(earlier, "ash", "fir"))
   }
 }
 
@@ -518,7 +518,7 @@ fn interrupt_step(step: Step, good_changes: Size, edit expected: List<Movement>)
         opened.withdraw(references_of(tickets))
       }
       :rename(from, to) => {
-        whole = model.respelt(expected, from.name, to.name) else panic("the step is valid")
+        whole = model.try_rename(expected, from.name, to.name) else panic("the step is valid")
         _ = opened.rename(from.name, to.name)
       }
       :seal => _ = opened.seal()

@@ -1,5 +1,5 @@
-// A slow and obvious model of an outbreak, written from the ticket. It only thinks in the order of
-// travel, and tries every pair of a first and a last movement for every case.
+// A slow and obvious model of the rules for an outbreak in NOTES.md and README.md. It only thinks
+// in the order of travel, and tries every pair of a first and a last movement for every case.
 import random
 import ../model { Farm }
 import ../movement { Movement, Span, all_time }
