@@ -7,7 +7,7 @@ import ./checked
 import ./csv_input
 import ./log
 import ./manifest
-import ./movement { Flaw, Movement, Name, Span, first_day, last_day }
+import ./movement { Day, Flaw, Movement, Name, Span, first_day, last_day }
 import ./movement_csv
 import ./order { Order }
 import ./outbreak/outbreak { Markets, Outbreak, StepLimit }
@@ -59,50 +59,54 @@ type Command =
   // log every movement in a CSV file that hasn't been withdrawn, or none if one is wrong
   | import_csv(file: cli.FileOrDash)
   | withdraw(references: References)  // take back movements that never happened
-  | rename(old: Name, new: Name)  // put a misspelt property right in all its movements
-  | seal  // move the logged movements into sealed files
-  | merge  // merge the sealed files, and drop withdrawn movements
-  | forward(farm: Name, Tracing)  // list the properties that the farm's stock could have reached
-  | backward(farm: Name, Tracing)  // list the properties whose stock could have reached the farm
+  | rename(old: Name, new: Name)      // put a misspelt property right in all its movements
+  | seal                              // move the logged movements into sealed files
+  | merge                             // merge the sealed files, and drop withdrawn movements
+  // list the properties that the farm's stock could have reached
+  | forward(farm: Name, Tracing<NoLimits>)
+  // list the properties whose stock could have reached the farm
+  | backward(farm: Name, Tracing<NoLimits>)
   | outbreak(OutbreakCommand)  // trace many infected properties at once
-  | list(Listing)  // print every movement as CSV
-  | status  // list the segments, with their dates
-  | verify  // check every file, and that both directions have the same movements
+  | list(Listing)              // print every movement as CSV
+  | status                     // list the segments, with their dates
+  | verify                     // check every file, and that both directions have the same movements
 
 Command is cli.Cli { import_csv as "import" }
 
 type References = List<Name> where it.size > 0
 
-data Tracing {
+// `limits` has any further options, which the help lists in its place.
+data Tracing<Limits> {
   since: time.Date?,  // use only movements that arrived on or after this day
   until: time.Date?,  // use only movements that arrived on or before this day
-  brief: Bool,        // leave out the chains
+  limits: Limits,
+  brief: Bool,  // leave out the chains
 } where first_day(since) <= last_day(until), "--since is after --until"
 
-Tracing is cli.Cli { since as "--since DATE", until as "--until DATE" }
+Tracing<Limits: cli.Cli> is cli.Cli { since as "--since DATE", until as "--until DATE" }
+
+fn Tracing.window(self) -> Span { Span { first: first_day(@since), last: last_day(@until) } }
+
+data NoLimits {}
 
 // CASES is a CSV file with the columns property, since and until.
 type OutbreakCommand =
   // list the properties that the cases' stock could have reached
-  | forward(cases: cli.FileOrDash, OutbreakTracing)
+  | forward(cases: cli.FileOrDash, OutbreakOptions)
   // list the properties whose stock could have reached the cases
-  | backward(cases: cli.FileOrDash, OutbreakTracing)
+  | backward(cases: cli.FileOrDash, OutbreakOptions)
 
-data OutbreakTracing {
-  since: time.Date?,   // use only movements that arrived on or after this day
-  until: time.Date?,   // use only movements that arrived on or before this day
+data OutbreakOptions {
+  tracing: Tracing<OutbreakLimits>,
+  csv: Bool,  // print a row of CSV for each contact
+}
+
+data OutbreakLimits {
   markets: cli.File?,  // a CSV file of each market's property, and the most days that stock stays
   steps: StepLimit?,   // use only chains of at most N movements
-  brief: Bool,         // leave out the chains
-  csv: Bool,           // print a row of CSV for each contact
-} where first_day(since) <= last_day(until), "--since is after --until"
-
-OutbreakTracing is cli.Cli {
-  since as "--since DATE",
-  until as "--until DATE",
-  markets as "--markets FILE",
-  steps as "--steps N"
 }
+
+OutbreakLimits is cli.Cli { markets as "--markets FILE", steps as "--steps N" }
 
 data Listing {
   order: Order = :reference,  // what to sort by
@@ -166,31 +170,31 @@ fn merge(folder: Path) {
   print_line("merged {segments}, and dropped {report.withdrawn_count(merged.dropped)}")
 }
 
-fn trace_farm(folder: Path, direction: Direction, farm: Name, options: Tracing) {
-  window = Span { first: first_day(options.since), last: last_day(options.until) }
-  found = store.read(folder, opened => opened.trace(Query { direction, farm, window }))
-  io.with_stdout(print => {
-    report.print_contacts(found.list(), not options.brief, name => found.chain(name), print)
-  })
+fn trace_farm(folder: Path, direction: Direction, farm: Name, tracing: Tracing<NoLimits>) {
+  query = Query { direction, farm, window: tracing.window() }
+  found = store.read(folder, opened => opened.trace(query))
+  tracing.print_contacts(found.list(), name => found.chain(name))
 }
 
-fn trace_outbreak(folder: Path, direction: Direction, file: Path?, options: OutbreakTracing) {
+fn trace_outbreak(folder: Path, direction: Direction, file: Path?, options: OutbreakOptions) {
+  tracing = options.tracing
   cases = outbreak_csv.parse_cases(read_csv(file))
-  markets = match options.markets {
+  markets = match tracing.limits.markets {
     some(listed) => outbreak_csv.parse_markets(read_csv(listed.path()))
     none => Markets()
   }
 
-  window = Span { first: first_day(options.since), last: last_day(options.until) }
-  asked = Outbreak(direction, cases, markets, window, options.steps)
+  asked = Outbreak(direction, cases, markets, tracing.window(), tracing.limits.steps)
   found = store.read(folder, opened => opened.trace_outbreak(asked))
-  io.with_stdout(print => {
-    if options.csv {
-      outbreak_csv.print_exposures(found, print)
-    } else {
-      report.print_contacts(found.list(), not options.brief, name => found.chain(name), print)
-    }
-  })
+  if options.csv {
+    io.with_stdout(print => outbreak_csv.print_exposures(found, print))
+  } else {
+    tracing.print_contacts(found.list(), name => found.chain(name))
+  }
+}
+
+fn Tracing.print_contacts(self, contacts: [(Day, Name)], chain_of: fn(Str) -> List<Movement>) {
+  io.with_stdout(print => report.print_contacts(contacts, not @brief, chain_of, print))
 }
 
 fn list(folder: Path, order: Order) {

@@ -366,6 +366,33 @@ test "an outbreak with a bad file or command line prints no answer" with scenari
   })
 }
 
+test "a trace and an outbreak give the same help for the options that they share" with scenarios {
+  with_store([], () => {
+    expect output("forward --help") == """
+      usage: movegraph STORE forward [options] FARM
+      list the properties that the farm's stock could have reached
+        --since DATE  use only movements that arrived on or after this day
+        --until DATE  use only movements that arrived on or before this day
+        --brief       leave out the chains
+        -h, --help
+
+      """
+
+    expect output("outbreak forward --help") == """
+      usage: movegraph STORE outbreak forward [options] CASES
+      list the properties that the cases' stock could have reached
+        --since DATE    use only movements that arrived on or after this day
+        --until DATE    use only movements that arrived on or before this day
+        --markets FILE  a CSV file of each market's property, and the most days that stock stays
+        --steps N       use only chains of at most N movements (at least 1)
+        --brief         leave out the chains
+        --csv           print a row of CSV for each contact
+        -h, --help
+
+      """
+  })
+}
+
 test "an option that's given twice is a wrong command line" with scenarios {
   way = each("forward", "backward")
   (command, option) = each(
