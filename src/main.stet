@@ -13,7 +13,7 @@ import ./order { Order }
 import ./outbreak/outbreak { Markets, Outbreak, StepLimit }
 import ./outbreak/outbreak_csv
 import ./query { Direction, Query }
-import ./report { movement_count }
+import ./report
 import ./sealed_file
 import ./segment
 import ./store
@@ -139,35 +139,34 @@ fn print_line(line: Str) { io.with_stdout(print => print("{line}\n")) }
 
 fn add(folder: Path, movement: Movement) {
   added = store.change(folder, (edit opened) => opened.add([movement]))
-  print_line(report.additions(added, repeats: 1 - added, withdrawn: 0))
+  print_line(report.added(added, repeats: 1 - added, withdrawn: 0))
 }
 
 fn import_rows(folder: Path, take rows: List<Movement>) {
   given = rows.size
   store.Imported { added, withdrawn } =
     store.change(folder, (edit opened) => opened.import_rows(rows))
-  print_line(report.additions(added, repeats: given - added - withdrawn, withdrawn: withdrawn))
+  print_line(report.added(added, repeats: given - added - withdrawn, withdrawn: withdrawn))
 }
 
 fn withdraw(folder: Path, references: Set<Name>) {
   store.change(folder, (edit opened) => opened.withdraw(references))
-  print_line("withdrew {movement_count(references.size)}")
+  print_line(report.withdrew(references.size))
 }
 
 fn rename(folder: Path, old_name: Name, new_name: Name) {
   changed = store.change(folder, (edit opened) => opened.rename(old_name, new_name))
-  print_line("renamed {old_name} to {new_name} in {movement_count(changed)}")
+  print_line(report.renamed(old_name, new_name, changed))
 }
 
 fn seal(folder: Path) {
   sealed = store.change(folder, (edit opened) => opened.seal())
-  print_line("sealed {movement_count(sealed)}")
+  print_line(report.sealed(sealed))
 }
 
 fn merge(folder: Path) {
   merged = store.change(folder, (edit opened) => opened.merge())
-  segments = merged.segments.with_noun("segment", "segments")
-  print_line("merged {segments}, and dropped {report.withdrawn_count(merged.dropped)}")
+  print_line(report.merged(merged.segments, merged.dropped))
 }
 
 fn trace_farm(folder: Path, direction: Direction, farm: Name, tracing: Tracing<NoLimits>) {
@@ -227,7 +226,7 @@ fn run(folder: Path, command: Command) {
     }
     :verify => {
       count = store.read(folder, opened => opened.verify())
-      print_line("verified {movement_count(count)}")
+      print_line(report.verified(count))
     }
   }
 }

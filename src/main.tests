@@ -735,6 +735,8 @@ fn draw_row(edit rng: random.Rng) -> Movement {
   }
 }
 
+fn movement_count(count: Int) -> Text { count.with_noun("movement", "movements") }
+
 fn csv_of(rows: [Movement]) -> Text { header + rows.map(row => movement_csv.row(row)).join("") }
 
 // Imports the rows into the store and the model, and returns whether they were accepted.

@@ -34,16 +34,30 @@ pub fn status(store: Store) -> Text {
   lines + "log: {movement_count(store.logged.size)}"
 }
 
-pub fn additions(added: Int, repeats: Int, withdrawn: Int) -> Text {
+pub fn added(count: Int, repeats: Int, withdrawn: Int) -> Text {
   var skipped = List<Text>()
   if repeats > 0 { skipped.push(repeats.with_noun("repeat", "repeats")) }
   if withdrawn > 0 { skipped.push(withdrawn_count(withdrawn)) }
-  line = "added {movement_count(added)}"
+  line = "added {movement_count(count)}"
   if skipped.is_empty() { line } else { "{line}, and skipped {skipped.join(" and ")}" }
 }
 
-pub fn movement_count(count: Int) -> Text { count.with_noun("movement", "movements") }
+pub fn withdrew(count: Int) -> Text { "withdrew {movement_count(count)}" }
 
-pub fn withdrawn_count(count: Int) -> Text {
+pub fn renamed(old_name: Str, new_name: Str, count: Int) -> Text {
+  "renamed {old_name} to {new_name} in {movement_count(count)}"
+}
+
+pub fn sealed(count: Int) -> Text { "sealed {movement_count(count)}" }
+
+pub fn merged(segments: Int, dropped: Int) -> Text {
+  "merged {segments.with_noun("segment", "segments")}, and dropped {withdrawn_count(dropped)}"
+}
+
+pub fn verified(count: Int) -> Text { "verified {movement_count(count)}" }
+
+fn movement_count(count: Int) -> Text { count.with_noun("movement", "movements") }
+
+fn withdrawn_count(count: Int) -> Text {
   count.with_noun("withdrawn movement", "withdrawn movements")
 }
