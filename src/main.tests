@@ -11,8 +11,8 @@ import ./movement { date_of }
 const header = "reference,sender,receiver,departed,arrived\n"
 
 // Runs a command on the store in db, which has to succeed, and returns what it printed.
-fn output(command: Str) -> Text {
-  outcome = run_command("db {command}")
+fn output(command: Str, input: Str = "") -> Text {
+  outcome = run_command("db {command}", input: input)
   expect (outcome.exit_code, outcome.stderr) == (0, "")
   outcome.stdout
 }
@@ -143,12 +143,7 @@ const waybills = """
 
   """
 
-// Imports the CSV into the store in db, which has to succeed, and returns what that printed.
-fn imported(csv: Str) -> Text {
-  outcome = run_command("db import -", input: csv)
-  expect (outcome.exit_code, outcome.stderr) == (0, "")
-  outcome.stdout
-}
+fn imported(csv: Str) -> Text { output("import -", csv) }
 
 test "stock that was on the road on a trace's first day counts" with scenarios {
   is_sealed = each(false, true)
@@ -225,14 +220,14 @@ fn with_sale_week(scene: fn()) {
   })
 }
 
+fn cases_csv(rows: Str) -> Text { "property,since,until\n{rows}\n" }
+
 fn run_outbreak(arguments: Str, cases: Str) -> CommandResult {
-  run_command("db outbreak {arguments}", input: "property,since,until\n{cases}\n")
+  run_command("db outbreak {arguments}", input: cases_csv(cases))
 }
 
 fn outbreak_output(arguments: Str, cases: Str) -> Text {
-  outcome = run_outbreak(arguments, cases)
-  expect (outcome.exit_code, outcome.stderr) == (0, "")
-  outcome.stdout
+  output("outbreak {arguments}", cases_csv(cases))
 }
 
 const ash_and_fir = "Ash,2027-01-03,2027-01-06\nFir,2027-01-08,"
@@ -941,9 +936,20 @@ const withdrawn_file = "db/000000.withdrawn"
 const withdrawn_row = "{header}W3,Ash,Elm,2027-01-04,\n"
 const history_cases = "property,since,until\nAsh,,\nElm,,\n"
 
-type HistoryFile = Int where 0 <= it < 8
+type HistoryFile = Int where 0 <= it < history_files.size
 
-// Changes one byte of a file, or cuts the file there.
+fn bytes_of(path: Str) -> List<u8> {
+  read_file_bytes(path) else panic("the history writes this file")
+}
+
+// Flips these bits in one byte of a file, or cuts the file there if `flip` has none.
+fn damage(path: Str, position: u16, flip: u8) {
+  var contents = bytes_of(path)
+  at = Int(position) % contents.size
+  if flip == 0 { contents.truncate(at) } else { contents[at] ^= flip }
+  write_file(path, contents)
+}
+
 test "damage is reported, and never changes an answer" (file: HistoryFile, position: u16, flip: u8)
     with scenarios {
   with_store(history, () => {
@@ -960,10 +966,7 @@ test "damage is reported, and never changes an answer" (file: HistoryFile, posit
     answers = questions.map(question => output(question))
 
     path = history_files[file]
-    var contents = read_file_bytes(path) else panic("the history writes this file")
-    at = Int(position) % contents.size
-    if flip == 0 { contents.truncate(at) } else { contents[at] ^= flip }
-    write_file(path, contents)
+    damage(path, position, flip)
 
     for command in ["verify", "merge"] {
       outcome = run_command("db {command}")
@@ -987,10 +990,7 @@ test "damage to the withdrawals stops just the commands that need them" (positio
     questions = ["forward Ash", "backward Elm", "list", "status"]
     answers = questions.map(question => output(question))
 
-    var contents = read_file_bytes(withdrawn_file) else panic("the history writes this file")
-    at = Int(position) % contents.size
-    if flip == 0 { contents.truncate(at) } else { contents[at] ^= flip }
-    write_file(withdrawn_file, contents)
+    damage(withdrawn_file, position, flip)
 
     for command in ["verify", "withdraw W1", "rename Ash Oak", "import -"] {
       outcome = run_command("db {command}", input: withdrawn_row)
@@ -1027,9 +1027,7 @@ test "a missing file isn't taken for an empty one" with scenarios {
 test "putting back an older manifest with its files restores a backup" with scenarios {
   with_store(history, () => {
     before = output("list")
-    backup = (history_files + [withdrawn_file]).map(path => {
-      (path, read_file_bytes(path) else panic("the history writes this file"))
-    })
+    backup = (history_files + [withdrawn_file]).map(path => (path, bytes_of(path)))
 
     later = "{header}W8,Cedar,Dale,2027-01-08,\n"
     _ = imported(later)
@@ -1054,10 +1052,8 @@ test "a change that needs a damaged file isn't made" with scenarios {
   with_store(history, () => {
     before = output("list")
     path = "db/000002.by-reference"
-    whole = read_file_bytes(path) else panic("the history writes this file")
-    var damaged = copy whole
-    damaged[0] ^= 1
-    write_file(path, damaged)
+    whole = bytes_of(path)
+    damage(path, position: 0, flip: 1)
     command = each("add W1 Ash Dale 2027-01-04", "withdraw W1 W2", "rename Ash Oak", "merge")
     expect run_command("db {command}") == CommandResult {
       exit_code: 3,
@@ -1071,7 +1067,7 @@ test "a change that needs a damaged file isn't made" with scenarios {
 
 test "a whole file in the wrong place is damage too" with scenarios {
   with_store(history, () => {
-    write_file("db/000004.by-receiver", read_file_bytes("db/000004.by-sender") else [])
+    write_file("db/000004.by-receiver", bytes_of("db/000004.by-sender"))
     expect run_command("db backward Elm") == CommandResult {
       exit_code: 3,
       stderr: "movegraph: db/000004.by-receiver is damaged: a checksum doesn't match\n",
