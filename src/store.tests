@@ -19,9 +19,30 @@ fn change_db<T: Owned, E>(make: fn(edit Store) -> T fails E) -> T {
   })
 }
 
+fn add_to_db(movements: [Movement]) -> Size { change_db((edit opened) => opened.add(movements)) }
+
+fn import_into_db(rows: [Movement]) -> Imported {
+  change_db((edit opened) => opened.import_rows(rows))
+}
+
+fn withdraw_from_db(references: [Name]) {
+  change_db((edit opened) => opened.withdraw(Set.of(references)))
+}
+
 fn rename_in_db(old_name: Name, new_name: Name) -> Size {
   change_db((edit opened) => opened.rename(old_name, new_name))
 }
+
+fn seal_db() -> Size { change_db((edit opened) => opened.seal()) }
+
+fn merge_db() -> Merged { change_db((edit opened) => opened.merge()) }
+
+fn add_and_seal(movements: [Movement]) {
+  _ = add_to_db(movements)
+  _ = seal_db()
+}
+
+fn list_db() -> List<Movement> { listed(open("db").view(:reference)) }
 
 fn listed(view: View) -> List<Movement> {
   var movements = List<Movement>()
@@ -39,9 +60,9 @@ fn movements_of(batch: Batch) -> List<Movement> {
   batch.map(((ticket, trip)) => trip.movement("W{ticket}"))
 }
 
-fn references_of(tickets: Tickets) -> Set<Name> {
-  var references = Set<Name>()
-  for ticket in tickets { references.add("W{ticket}") }
+fn references_of(tickets: Tickets) -> List<Name> {
+  var references = List<Name>()
+  for ticket in tickets { references.push("W{ticket}") }
   references
 }
 
@@ -61,19 +82,19 @@ fn take_step(step: Step, edit expected: List<Movement>) {
       var after = copy expected
       for movement in movements { after.push_unique(movement) }
       if Set.of(after.map(movement => movement.reference)).size < after.size {
-        expect change_db((edit opened) => opened.add(movements)) fails :reference_in_use(_)
+        expect add_to_db(movements) fails :reference_in_use(_)
       } else {
-        expect change_db((edit opened) => opened.add(movements)) == after.size - expected.size
+        expect add_to_db(movements) == after.size - expected.size
         expected = after
       }
     }
     :withdraw(tickets) => {
       references = references_of(tickets)
       if expected.count(movement => references.has(movement.reference)) == references.size {
-        change_db((edit opened) => opened.withdraw(references))
+        withdraw_from_db(references)
         expected.retain(movement => not references.has(movement.reference))
       } else {
-        expect change_db((edit opened) => opened.withdraw(references)) fails :unknown_reference(_)
+        expect withdraw_from_db(references) fails :unknown_reference(_)
       }
     }
     :rename(from, to) => {
@@ -87,8 +108,8 @@ fn take_step(step: Step, edit expected: List<Movement>) {
         expect files_in_use() == before
       }
     }
-    :seal => _ = change_db((edit opened) => opened.seal())
-    :merge => _ = change_db((edit opened) => opened.merge())
+    :seal => _ = seal_db()
+    :merge => _ = merge_db()
   }
 }
 
@@ -185,10 +206,7 @@ test "importing any earlier file again leaves every byte as it was" (seed: u32) 
     if step is :add(batch) { files.push(movements_of(batch)) }
 
     before = copy Fs.files
-    for rows in files {
-      expect change_db((edit opened) => opened.import_rows(rows)).added == 0
-    }
-
+    for rows in files { expect import_into_db(rows).added == 0 }
     expect Fs.files == before
   }
 }
@@ -205,7 +223,7 @@ test "an import skips just what was once added, as it was spelt or has been resp
       else => {}
     }
 
-    expect change_db((edit opened) => opened.import_rows(spellings.keys()))
+    expect import_into_db(spellings.keys())
       == Imported { added: 0, withdrawn: spellings.size - expected.size }
     expect spellings.has_all(open("db").manifest.withdrawals.load("db"))
   }
@@ -251,13 +269,10 @@ fn pick(edit rng: random.Rng, tickets: [Ticket]) -> Ticket { tickets[rng.below(t
 test "a view outlasts a merge that removes its files" (trips: List<Trip>) {
   create("db")
   movements = List.filled_by(trips.size, i => trips[i].movement("W{i.zero_pad(4)}"))
-  for half in [movements[..trips.size / 2], movements[trips.size / 2..]] {
-    _ = change_db((edit opened) => opened.add(half))
-    _ = change_db((edit opened) => opened.seal())
-  }
+  for half in [movements[..trips.size / 2], movements[trips.size / 2..]] { add_and_seal(half) }
 
   view = open("db").view(:reference)
-  _ = change_db((edit opened) => opened.merge())
+  _ = merge_db()
   expect listed(view) == movements
 }
 
@@ -278,7 +293,7 @@ fn batch(day: SmallDay) -> List<Movement> {
 test "the log and the number of segments stay within their limits" {
   create("db")
   for day in 0..8 {
-    _ = change_db((edit opened) => opened.add(batch(day)))
+    _ = add_to_db(batch(day))
     store = open("db")
     Manifest { log, segments, .. } = store.manifest
     expect log.entry_count <= 4 and segments.size <= 2
@@ -288,31 +303,27 @@ test "the log and the number of segments stay within their limits" {
 
 test "importing a file again doesn't seal a log that withdrawals have filled" {
   create("db")
-  _ = change_db((edit opened) => opened.import_rows(batch(0)))
-  change_db((edit opened) => opened.withdraw(Set.of(["W0.0", "W0.1"])))
-  expect change_db((edit opened) => opened.import_rows(batch(0)))
-    == Imported { added: 0, withdrawn: 2 }
+  _ = import_into_db(batch(0))
+  withdraw_from_db(["W0.0", "W0.1"])
+  expect import_into_db(batch(0)) == Imported { added: 0, withdrawn: 2 }
   expect open("db").manifest.segments.is_empty()
 }
 
 test "a rename that overfills the log leaves the seal and the merge to the next add" {
   create("db")
-  for day in 0..4 { _ = change_db((edit opened) => opened.add(batch(day))) }
+  for day in 0..4 { _ = add_to_db(batch(day)) }
   expect rename_in_db("ash", "fir") == 12
   expect open("db").manifest.segments.size == 2 and open("db").logged.size == 12
 
-  renamed = listed(open("db").view(:reference))
-  _ = change_db((edit opened) => opened.add(batch(4)))
+  renamed = list_db()
+  _ = add_to_db(batch(4))
   expect open("db").manifest.segments.size == 1 and open("db").logged.is_empty()
   check_listings(renamed + batch(4))
 }
 
 test "a trace doesn't open a segment whose dates are outside its window" {
   create("db")
-  for day in [1, 5] {
-    _ = change_db((edit opened) => opened.add(batch(day)))
-    _ = change_db((edit opened) => opened.seal())
-  }
+  for day in [1, 5] { add_and_seal(batch(day)) }
 
   io.remove("db/000002.by-sender")
   query = Query { direction: :forward, farm: "ash", window: Span { first: 2, last: 5 } }
@@ -323,10 +334,7 @@ test "a trace doesn't open a segment whose dates are outside its window" {
 
 test "an outbreak doesn't open a segment that its cases' dates rule out" {
   create("db")
-  for day in [1, 5] {
-    _ = change_db((edit opened) => opened.add(batch(day)))
-    _ = change_db((edit opened) => opened.seal())
-  }
+  for day in [1, 5] { add_and_seal(batch(day)) }
 
   io.remove("db/000002.by-sender")
   source: Cases = Map.of_pairs([("ash", Span { first: 2, last: 5 })])
@@ -339,19 +347,34 @@ test "an outbreak doesn't open a segment that its cases' dates rule out" {
   expect sources.exposure("ash")?.day == 1
 }
 
+// Cuts the power at each point of a change that alters the disk at most `most_changes` times, and
+// restarts. Returns whether the change was acknowledged before the cut.
+fn cut_power_during<E>(most_changes: Size, make: fn() fails E) -> Bool {
+  changes_before_cut = each(0..=most_changes)
+  Disk.power_loss_after = changes_before_cut
+  was_acknowledged = is_acknowledged(make)
+  expect was_acknowledged or changes_before_cut < most_changes  // So every point has been tried.
+  Disk.restart(each(0..3))
+  was_acknowledged
+}
+
+fn is_acknowledged<E>(make: fn() fails E) -> Bool {
+  make() catch _ { return false }
+  true
+}
+
 test "an add that seals and merges is all or nothing, wherever the power fails" {
   create("db")
-  for day in 0..5 { _ = change_db((edit opened) => opened.add(batch(day))) }
-  before = listed(open("db").view(:reference))
+  for day in 0..5 { _ = add_to_db(batch(day)) }
+  before = list_db()
   expect open("db").manifest.segments.size == 2
 
-  changes_before_cut = each(0..=70)
-  Disk.power_loss_after = changes_before_cut
-  was_acknowledged = (change_db((edit opened) => opened.add(batch(5))) catch _ { 0 }) == 3
-  expect was_acknowledged or changes_before_cut < 70  // So every point has been tried.
-  Disk.restart(each(0..3))
+  was_acknowledged = cut_power_during(70, () => {
+    added = add_to_db(batch(5))
+    expect added == 3
+  })
 
-  is_made = listed(open("db").view(:reference)) != before
+  is_made = list_db() != before
   expect is_made or not was_acknowledged
   check_listings(if is_made { before + batch(5) } else { before })
   if is_made { expect open("db").manifest.segments.size == 1 }  // It did merge.
@@ -359,30 +382,15 @@ test "an add that seals and merges is all or nothing, wherever the power fails" 
 
 test "a withdrawal is remembered just if it's made, wherever the power fails" {
   create("db")
-  for movements in [batch(0) + batch(1), batch(2)] {
-    _ = change_db((edit opened) => opened.add(movements))
-  }
-
-  if each(false, true) {
-    change_db((edit opened) => opened.withdraw(Set.of(["W0.0"])))
-  }
+  for movements in [batch(0) + batch(1), batch(2)] { _ = add_to_db(movements) }
+  if each(false, true) { withdraw_from_db(["W0.0"]) }
 
   // One of these is sealed, and the other is logged.
-  references: Set<Name> = Set.of(["W1.0", "W2.0"])
-  changes_before_cut = each(0..=20)
-  Disk.power_loss_after = changes_before_cut
-  was_acknowledged = change_db((edit opened) => {
-    opened.withdraw(references)
-    true
-  }) catch _ {
-    false
-  }
-
-  expect was_acknowledged or changes_before_cut < 20  // So every point has been tried.
-  Disk.restart(each(0..3))
+  references: List<Name> = ["W1.0", "W2.0"]
+  was_acknowledged = cut_power_during(20, () => withdraw_from_db(references))
 
   // This one writes over anything that was left unpublished.
-  change_db((edit opened) => opened.withdraw(Set.of(["W2.1"])))
+  withdraw_from_db(["W2.1"])
   store = open("db")
   live = listed(store.view(:reference))
   remaining = live.count(movement => references.has(movement.reference))
@@ -393,20 +401,16 @@ test "a withdrawal is remembered just if it's made, wherever the power fails" {
 
 test "a rename and its withdrawals are all or nothing, wherever the power fails" {
   create("db")
-  for day in 0..5 { _ = change_db((edit opened) => opened.add(batch(day))) }
+  for day in 0..5 { _ = add_to_db(batch(day)) }
   earlier: List<Movement> = each([], [batch(0)[0]])
-  for movement in earlier {
-    change_db((edit opened) => opened.withdraw(Set.of([movement.reference])))
-  }
-
-  before = listed(open("db").view(:reference))
+  for movement in earlier { withdraw_from_db([movement.reference]) }
+  before = list_db()
   expect open("db").manifest.segments.size == 2 and open("db").logged.size == 3
 
-  changes_before_cut = each(0..=30)
-  Disk.power_loss_after = changes_before_cut
-  was_acknowledged = (rename_in_db("ash", "fir") catch _ { 0 }) == before.size
-  expect was_acknowledged or changes_before_cut < 30  // So every point has been tried.
-  Disk.restart(each(0..3))
+  was_acknowledged = cut_power_during(30, () => {
+    renamed = rename_in_db("ash", "fir")
+    expect renamed == before.size
+  })
 
   store = open("db")
   remembered = store.manifest.withdrawals.load("db")
@@ -421,19 +425,19 @@ test "a rename and its withdrawals are all or nothing, wherever the power fails"
 
 test "a seal that fills the disk, or was killed, gives its space back" {
   create("db")
-  _ = change_db((edit opened) => opened.add(batch(0)))
+  _ = add_to_db(batch(0))
   names = io.list_names("db")
 
   Fs.files["db/000009.by-sender"] = copy "left by a killed merge".bytes
   room = each(0, 300, 500)
   Fs.free_bytes = room
-  expect change_db((edit opened) => opened.seal()) fails io.Error { reason: :full, .. }
+  expect seal_db() fails io.Error { reason: :full, .. }
 
   // With this much room it's the manifest's save that fails. That could still have published the
   // files, so they have to stay until the next change has read the manifest.
   if room == 500 {
     expect io.list_names("db").size == names.size + 3
-    expect change_db((edit opened) => opened.add(batch(0))) == 0
+    expect add_to_db(batch(0)) == 0
   }
 
   expect io.list_names("db") == names
@@ -442,8 +446,8 @@ test "a seal that fills the disk, or was killed, gives its space back" {
 
 test "a merge isn't faithful if it keeps the wrong movement, even with the right count" {
   create("db")
-  _ = change_db((edit opened) => opened.add(batch(0) + batch(1)))
-  change_db((edit opened) => opened.withdraw(Set.of(["W0.0"])))
+  _ = add_to_db(batch(0) + batch(1))
+  withdraw_from_db(["W0.0"])
   store = open("db")
   sources = store.manifest.segments
   live = batch(0)[1..] + batch(1)
@@ -462,10 +466,7 @@ test "a merge isn't faithful if it keeps the wrong movement, even with the right
 
 test "a merge that doesn't add up publishes nothing, and leaves its sources" {
   create("db")
-  for day in [0, 1] {
-    _ = change_db((edit opened) => opened.add(batch(day)))
-    _ = change_db((edit opened) => opened.seal())
-  }
+  for day in [0, 1] { add_and_seal(batch(day)) }
 
   sim.allow_panics(1)
   expect tasks.isolated(() => {
@@ -484,15 +485,15 @@ test "a merge that doesn't add up publishes nothing, and leaves its sources" {
 
 test "a withdrawal that's refused as already made survives a power cut" {
   create("db")
-  _ = change_db((edit opened) => opened.add(batch(0)))
-  references: Set<Name> = Set.of(["W0.0"])
+  _ = add_to_db(batch(0))
+  references: List<Name> = ["W0.0"]
 
   Fs.failing_changes = [each(0..12)]
-  change_db((edit opened) => opened.withdraw(references)) catch _ {}
+  withdraw_from_db(references) catch _ {}
   Fs.failing_changes = []
-  if listed(open("db").view(:reference)) == batch(0) { return }
+  if list_db() == batch(0) { return }
 
-  expect change_db((edit opened) => opened.withdraw(references)) fails :unknown_reference(_)
+  expect withdraw_from_db(references) fails :unknown_reference(_)
   Disk.restart(0)
   check_listings(batch(0)[1..])
 }
@@ -515,7 +516,7 @@ fn interrupt_step(step: Step, good_changes: Size, edit expected: List<Movement>)
       }
       :withdraw(tickets) => {
         whole.retain(movement => not references_of(tickets).has(movement.reference))
-        opened.withdraw(references_of(tickets))
+        opened.withdraw(Set.of(references_of(tickets)))
       }
       :rename(from, to) => {
         whole = model.try_rename(expected, from.name, to.name) else panic("the step is valid")
@@ -531,7 +532,7 @@ fn interrupt_step(step: Step, good_changes: Size, edit expected: List<Movement>)
   }
 
   Fs.failing_changes = []
-  is_changed = Set.of(listed(open("db").view(:reference))) != Set.of(expected)
+  is_changed = Set.of(list_db()) != Set.of(expected)
   if was_acknowledged or is_changed { expected = whole }
   check_listings(expected)
 }
@@ -550,19 +551,16 @@ test "a change that follows an interrupted one says nothing that a power cut und
 
 test "a merge that was killed after it published gives its space back" {
   create("db")
-  for day in [0, 1] {
-    _ = change_db((edit opened) => opened.add(batch(day)))
-    _ = change_db((edit opened) => opened.seal())
-  }
+  for day in [0, 1] { add_and_seal(batch(day)) }
 
   before_merge = copy Fs.files
-  _ = change_db((edit opened) => opened.merge())
+  _ = merge_db()
   for path, contents in before_merge {
     if not Fs.files.has(path) { Fs.files[path] = contents }
   }
 
   Fs.free_bytes = 0
-  expect change_db((edit opened) => opened.add(batch(2))) == 3
+  expect add_to_db(batch(2)) == 3
 }
 
 test "even a change that fails clears away whatever an interrupted one left" (seed: u32) {
@@ -571,7 +569,7 @@ test "even a change that fails clears away whatever an interrupted one left" (se
   for _ in 0..12 {
     step = busy_step(edit rng, expected)
     interrupt_step(step, failure_point(edit rng), edit expected)
-    expect change_db((edit opened) => opened.withdraw(Set.of(["?"]))) fails :unknown_reference(_)
+    expect withdraw_from_db(["?"]) fails :unknown_reference(_)
 
     // A manifest that was half saved is left for the next save to remove.
     Manifest { log, segments, .. } = open("db").manifest
