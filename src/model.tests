@@ -98,10 +98,12 @@ pub fn Register.import_rows(edit self, rows: [Movement]) -> (Int, Int)? {
   (try @add(others), rows.size - others.size)
 }
 
-// Returns false if no movement has the reference.
-pub fn Register.withdraw(edit self, reference: Str) -> Bool {
-  at = @live.find_where(movement => movement.reference == reference) else return false
-  @withdrawn.push(@live.remove(at))
+// Returns false, and withdraws nothing, if no movement has one of the references.
+pub fn Register.withdraw(edit self, references: [Name]) -> Bool {
+  named = @live.filter(movement => references.has(movement.reference))
+  if named.size < Set.of(references).size { return false }
+  @live.retain(movement => not named.has(movement))
+  @withdrawn.append(named)
   true
 }
 

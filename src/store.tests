@@ -3,7 +3,7 @@ import runtime
 import sim
 import system { FakeDisk }
 import tasks
-import ./model { Farm, SmallDay, Trip }
+import ./model { Farm, Register, SmallDay, Trip }
 import ./outbreak/outbreak { Cases }
 import ./outbreak/outbreak_model
 
@@ -50,19 +50,20 @@ fn listed(view: View) -> List<Movement> {
   movements
 }
 
-type Ticket = Int where 0 <= it <= 11
-type Batch = List<(Ticket, Trip)> where it.size <= 4
-type Tickets = Set<Ticket> where 1 <= it.size <= 3
-type Step = add(Batch) | withdraw(Tickets) | rename(Farm, Farm) | seal | merge
+// The 7 in W7. With so few, steps often name the same reference.
+type ReferenceNumber = Int where 0 <= it <= 11
+type NumberedTrips = List<(ReferenceNumber, Trip)> where it.size <= 4
+type ReferenceNumbers = Set<ReferenceNumber> where 1 <= it.size <= 3
+type Step = add(NumberedTrips) | withdraw(ReferenceNumbers) | rename(Farm, Farm) | seal | merge
 type Steps = List<Step> where it.size <= 16
 
-fn movements_of(batch: Batch) -> List<Movement> {
-  batch.map(((ticket, trip)) => trip.movement("W{ticket}"))
+fn movements_of(trips: NumberedTrips) -> List<Movement> {
+  trips.map(((number, trip)) => trip.movement("W{number}"))
 }
 
-fn references_of(tickets: Tickets) -> List<Name> {
+fn references_of(numbers: ReferenceNumbers) -> List<Name> {
   var references = List<Name>()
-  for ticket in tickets { references.push("W{ticket}") }
+  for number in numbers { references.push("W{number}") }
   references
 }
 
@@ -74,34 +75,28 @@ fn files_in_use() -> Map<Text, List<u8>> {
   files
 }
 
-// Takes a step in the store, and in a plain list of the movements that it should hold.
-fn take_step(step: Step, edit expected: List<Movement>) {
+// Takes a step in the store, and in the model of what it should hold.
+fn take_step(step: Step, edit expected: Register) {
   match step {
-    :add(batch) => {
-      movements = movements_of(batch)
-      var after = copy expected
-      for movement in movements { after.push_unique(movement) }
-      if Set.of(after.map(movement => movement.reference)).size < after.size {
-        expect add_to_db(movements) fails :reference_in_use(_)
+    :add(trips) => {
+      movements = movements_of(trips)
+      if expected.add(movements) is some(added) {
+        expect add_to_db(movements) == added
       } else {
-        expect add_to_db(movements) == after.size - expected.size
-        expected = after
+        expect add_to_db(movements) fails :reference_in_use(_)
       }
     }
-    :withdraw(tickets) => {
-      references = references_of(tickets)
-      if expected.count(movement => references.has(movement.reference)) == references.size {
+    :withdraw(numbers) => {
+      references = references_of(numbers)
+      if expected.withdraw(references) {
         withdraw_from_db(references)
-        expected.retain(movement => not references.has(movement.reference))
       } else {
         expect withdraw_from_db(references) fails :unknown_reference(_)
       }
     }
     :rename(from, to) => {
-      if model.try_rename(expected, from.name, to.name) is some(after) {
-        changed = after.count(movement => not expected.has(movement))
+      if expected.rename(from.name, to.name) is some(changed) {
         expect rename_in_db(from.name, to.name) == changed
-        expected = after
       } else {
         before = files_in_use()
         expect rename_in_db(from.name, to.name) fails Refusal(_)
@@ -178,32 +173,32 @@ test "a store agrees with a plain list" (
   days: SmallDay,
 ) {
   create("db")
-  var expected = List<Movement>()
+  var expected = Register {}
   for step in steps {
     take_step(step, edit expected)
-    check_listings(expected)
-    check_traces(expected, farm.name, Span { first: since, last: since + days })
+    check_listings(expected.live)
+    check_traces(expected.live, farm.name, Span { first: since, last: since + days })
   }
 }
 
 test "a busy store with many corrections agrees with a plain list" (seed: u32) {
-  var rng = random.new(seed), expected = List<Movement>()
+  var rng = random.new(seed), expected = Register {}
   create("db")
   for _ in 0..12 {
-    take_step(busy_step(edit rng, expected), edit expected)
-    check_listings(expected)
-    check_traces(expected, "ash", Span { first: rng.below(3), last: 5 + rng.below(5) })
-    check_outbreaks(expected, edit rng)
+    take_step(busy_step(edit rng, expected.live), edit expected)
+    check_listings(expected.live)
+    check_traces(expected.live, "ash", Span { first: rng.below(3), last: 5 + rng.below(5) })
+    check_outbreaks(expected.live, edit rng)
   }
 }
 
 test "importing any earlier file again leaves every byte as it was" (seed: u32) {
-  var rng = random.new(seed), expected = List<Movement>(), files = List<List<Movement>>()
+  var rng = random.new(seed), expected = Register {}, files = List<List<Movement>>()
   create("db")
   for _ in 0..12 {
-    step = busy_step(edit rng, expected)
+    step = busy_step(edit rng, expected.live)
     take_step(step, edit expected)
-    if step is :add(batch) { files.push(movements_of(batch)) }
+    if step is :add(trips) { files.push(movements_of(trips)) }
 
     before = copy Fs.files
     for rows in files { expect import_into_db(rows).added == 0 }
@@ -212,26 +207,26 @@ test "importing any earlier file again leaves every byte as it was" (seed: u32) 
 }
 
 test "an import skips just what was once added, as it was spelt or has been respelt" (seed: u32) {
-  var rng = random.new(seed), expected = List<Movement>(), spellings = Set<Movement>()
+  var rng = random.new(seed), expected = Register {}, spellings = Set<Movement>()
   create("db")
   for _ in 0..20 {
-    step = busy_step(edit rng, expected)
+    step = busy_step(edit rng, expected.live)
     take_step(step, edit expected)
     match step {
-      :add(batch) => spellings.extend(movements_of(batch))
+      :add(trips) => spellings.extend(movements_of(trips))
       :rename(from, to) => spellings.extend(model.respelt(spellings.keys(), from.name, to.name))
       else => {}
     }
 
     expect import_into_db(spellings.keys())
-      == Imported { added: 0, withdrawn: spellings.size - expected.size }
+      == Imported { added: 0, withdrawn: spellings.size - expected.live.size }
     expect spellings.has_all(open("db").manifest.withdrawals.load("db"))
   }
 }
 
 // Generated steps seldom withdraw a movement that's there, so this chooses from the ones that are.
 fn busy_step(edit rng: random.Rng, stored: [Movement]) -> Step {
-  (live, free) = (tickets_in(stored, true), tickets_in(stored, false))
+  (live, free) = (numbers_in(stored, true), numbers_in(stored, false))
   renames = valid_renames(stored)
   match rng.below(10) {
     0 => :seal
@@ -240,7 +235,7 @@ fn busy_step(edit rng: random.Rng, stored: [Movement]) -> Step {
     5 | 6 if not renames.is_empty() => renames[rng.below(renames.size)]
     else => :add(
       Set.of(List.filled_by(min(free.size, 3), _ => pick(edit rng, free)))
-        .map(ticket => (ticket, Trip.random(edit rng)))
+        .map(number => (number, Trip.random(edit rng)))
     )
   }
 }
@@ -253,18 +248,20 @@ fn valid_renames(stored: [Movement]) -> List<Step> {
   })
 }
 
-fn tickets_in(movements: [Movement], are_used: Bool) -> List<Ticket> {
-  var tickets = List<Ticket>()
-  for ticket in 0..=11 {
-    if movements.any(movement => movement.reference == "W{ticket}") == are_used {
-      tickets.push(ticket)
+fn numbers_in(movements: [Movement], are_used: Bool) -> List<ReferenceNumber> {
+  var numbers = List<ReferenceNumber>()
+  for number in 0..=11 {
+    if movements.any(movement => movement.reference == "W{number}") == are_used {
+      numbers.push(number)
     }
   }
 
-  tickets
+  numbers
 }
 
-fn pick(edit rng: random.Rng, tickets: [Ticket]) -> Ticket { tickets[rng.below(tickets.size)] }
+fn pick(edit rng: random.Rng, numbers: [ReferenceNumber]) -> ReferenceNumber {
+  numbers[rng.below(numbers.size)]
+}
 
 test "a view outlasts a merge that removes its files" (trips: List<Trip>) {
   create("db")
@@ -283,8 +280,8 @@ test first_to_merge {
   [1, 100]        => 0
 }
 
-// Three movements for each batch, on its own day.
-fn batch(day: SmallDay) -> List<Movement> {
+// Three movements from ash on that day.
+fn sent_on(day: SmallDay) -> List<Movement> {
   List.filled_by(3, i => {
     Trip { sender: :ash, receiver: Farm.all[i + 1], departed: day, days: 0 }.movement("W{day}.{i}")
   })
@@ -293,7 +290,7 @@ fn batch(day: SmallDay) -> List<Movement> {
 test "the log and the number of segments stay within their limits" {
   create("db")
   for day in 0..8 {
-    _ = add_to_db(batch(day))
+    _ = add_to_db(sent_on(day))
     store = open("db")
     Manifest { log, segments, .. } = store.manifest
     expect log.entry_count <= 4 and segments.size <= 2
@@ -303,27 +300,27 @@ test "the log and the number of segments stay within their limits" {
 
 test "importing a file again doesn't seal a log that withdrawals have filled" {
   create("db")
-  _ = import_into_db(batch(0))
+  _ = import_into_db(sent_on(0))
   withdraw_from_db(["W0.0", "W0.1"])
-  expect import_into_db(batch(0)) == Imported { added: 0, withdrawn: 2 }
+  expect import_into_db(sent_on(0)) == Imported { added: 0, withdrawn: 2 }
   expect open("db").manifest.segments.is_empty()
 }
 
 test "a rename that overfills the log leaves the seal and the merge to the next add" {
   create("db")
-  for day in 0..4 { _ = add_to_db(batch(day)) }
+  for day in 0..4 { _ = add_to_db(sent_on(day)) }
   expect rename_in_db("ash", "fir") == 12
   expect open("db").manifest.segments.size == 2 and open("db").logged.size == 12
 
   renamed = list_db()
-  _ = add_to_db(batch(4))
+  _ = add_to_db(sent_on(4))
   expect open("db").manifest.segments.size == 1 and open("db").logged.is_empty()
-  check_listings(renamed + batch(4))
+  check_listings(renamed + sent_on(4))
 }
 
 test "a trace doesn't open a segment whose dates are outside its window" {
   create("db")
-  for day in [1, 5] { add_and_seal(batch(day)) }
+  for day in [1, 5] { add_and_seal(sent_on(day)) }
 
   io.remove("db/000002.by-sender")
   query = Query { direction: :forward, farm: "ash", window: Span { first: 2, last: 5 } }
@@ -334,7 +331,7 @@ test "a trace doesn't open a segment whose dates are outside its window" {
 
 test "an outbreak doesn't open a segment that its cases' dates rule out" {
   create("db")
-  for day in [1, 5] { add_and_seal(batch(day)) }
+  for day in [1, 5] { add_and_seal(sent_on(day)) }
 
   io.remove("db/000002.by-sender")
   source: Cases = Map.of_pairs([("ash", Span { first: 2, last: 5 })])
@@ -365,24 +362,24 @@ fn is_acknowledged<E>(make: fn() fails E) -> Bool {
 
 test "an add that seals and merges is all or nothing, wherever the power fails" {
   create("db")
-  for day in 0..5 { _ = add_to_db(batch(day)) }
+  for day in 0..5 { _ = add_to_db(sent_on(day)) }
   before = list_db()
   expect open("db").manifest.segments.size == 2
 
   was_acknowledged = cut_power_during(70, () => {
-    added = add_to_db(batch(5))
+    added = add_to_db(sent_on(5))
     expect added == 3
   })
 
   is_made = list_db() != before
   expect is_made or not was_acknowledged
-  check_listings(if is_made { before + batch(5) } else { before })
+  check_listings(if is_made { before + sent_on(5) } else { before })
   if is_made { expect open("db").manifest.segments.size == 1 }  // It did merge.
 }
 
 test "a withdrawal is remembered just if it's made, wherever the power fails" {
   create("db")
-  for movements in [batch(0) + batch(1), batch(2)] { _ = add_to_db(movements) }
+  for movements in [sent_on(0) + sent_on(1), sent_on(2)] { _ = add_to_db(movements) }
   if each(false, true) { withdraw_from_db(["W0.0"]) }
 
   // One of these is sealed, and the other is logged.
@@ -396,13 +393,13 @@ test "a withdrawal is remembered just if it's made, wherever the power fails" {
   remaining = live.count(movement => references.has(movement.reference))
   expect remaining == 0 or remaining == 2 and not was_acknowledged
   expect store.manifest.withdrawals.load("db")
-    == Set.of(batch(0) + batch(1) + batch(2)).difference(Set.of(live))
+    == Set.of(sent_on(0) + sent_on(1) + sent_on(2)).difference(Set.of(live))
 }
 
 test "a rename and its withdrawals are all or nothing, wherever the power fails" {
   create("db")
-  for day in 0..5 { _ = add_to_db(batch(day)) }
-  earlier: List<Movement> = each([], [batch(0)[0]])
+  for day in 0..5 { _ = add_to_db(sent_on(day)) }
+  earlier: List<Movement> = each([], [sent_on(0)[0]])
   for movement in earlier { withdraw_from_db([movement.reference]) }
   before = list_db()
   expect open("db").manifest.segments.size == 2 and open("db").logged.size == 3
@@ -425,7 +422,7 @@ test "a rename and its withdrawals are all or nothing, wherever the power fails"
 
 test "a seal that fills the disk, or was killed, gives its space back" {
   create("db")
-  _ = add_to_db(batch(0))
+  _ = add_to_db(sent_on(0))
   names = io.list_names("db")
 
   Fs.files["db/000009.by-sender"] = copy "left by a killed merge".bytes
@@ -437,28 +434,28 @@ test "a seal that fills the disk, or was killed, gives its space back" {
   // files, so they have to stay until the next change has read the manifest.
   if room == 500 {
     expect io.list_names("db").size == names.size + 3
-    expect add_to_db(batch(0)) == 0
+    expect add_to_db(sent_on(0)) == 0
   }
 
   expect io.list_names("db") == names
-  check_listings(batch(0))
+  check_listings(sent_on(0))
 }
 
 test "a merge isn't faithful if it keeps the wrong movement, even with the right count" {
   create("db")
-  _ = add_to_db(batch(0) + batch(1))
+  _ = add_to_db(sent_on(0) + sent_on(1))
   withdraw_from_db(["W0.0"])
   store = open("db")
   sources = store.manifest.segments
-  live = batch(0)[1..] + batch(1)
+  live = sent_on(0)[1..] + sent_on(1)
   expect is_faithful_merge("db", sources, Summary.of(live))
 
   wrong = each(
-    live[1..] + [batch(0)[0]],  // The withdrawn one, in place of another.
+    live[1..] + [sent_on(0)[0]],  // The withdrawn one, in place of another.
     live[1..] + [live[1]],
     live[1..] + [Movement { ..live[0], receiver: "elm" }],
     copy live[1..],
-    batch(0) + batch(1),
+    sent_on(0) + sent_on(1),
   )
 
   expect not is_faithful_merge("db", sources, Summary.of(wrong))
@@ -466,7 +463,7 @@ test "a merge isn't faithful if it keeps the wrong movement, even with the right
 
 test "a merge that doesn't add up publishes nothing, and leaves its sources" {
   create("db")
-  for day in [0, 1] { add_and_seal(batch(day)) }
+  for day in [0, 1] { add_and_seal(sent_on(day)) }
 
   sim.allow_panics(1)
   expect tasks.isolated(() => {
@@ -480,22 +477,22 @@ test "a merge that doesn't add up publishes nothing, and leaves its sources" {
     == "a merge should keep just the movements that weren't withdrawn"
 
   expect open("db").manifest.segments.size == 2
-  check_listings(batch(0) + batch(1))
+  check_listings(sent_on(0) + sent_on(1))
 }
 
 test "a withdrawal that's refused as already made survives a power cut" {
   create("db")
-  _ = add_to_db(batch(0))
+  _ = add_to_db(sent_on(0))
   references: List<Name> = ["W0.0"]
 
   Fs.failing_changes = [each(0..12)]
   withdraw_from_db(references) catch _ {}
   Fs.failing_changes = []
-  if list_db() == batch(0) { return }
+  if list_db() == sent_on(0) { return }
 
   expect withdraw_from_db(references) fails :unknown_reference(_)
   Disk.restart(0)
-  check_listings(batch(0)[1..])
+  check_listings(sent_on(0)[1..])
 }
 
 // Most steps make few changes to the disk, but one that seals and merges makes many.
@@ -505,53 +502,49 @@ fn failure_point(edit rng: random.Rng) -> Size {
 }
 
 // Takes a valid step while the disk fails, and checks that it's made whole or not at all.
-fn interrupt_step(step: Step, good_changes: Size, edit expected: List<Movement>) {
+fn interrupt_step(step: Step, good_changes: Size, edit expected: Register) {
   var whole = copy expected
   Fs.failing_changes = [good_changes]
-  was_acknowledged = change_db((edit opened) => {
+  was_acknowledged = is_acknowledged(() => {
     match step {
-      :add(batch) => {
-        whole.append(movements_of(batch))
-        _ = opened.add(movements_of(batch))
+      :add(trips) => {
+        expect whole.add(movements_of(trips)) is not none
+        _ = add_to_db(movements_of(trips))
       }
-      :withdraw(tickets) => {
-        whole.retain(movement => not references_of(tickets).has(movement.reference))
-        opened.withdraw(Set.of(references_of(tickets)))
+      :withdraw(numbers) => {
+        expect whole.withdraw(references_of(numbers))
+        withdraw_from_db(references_of(numbers))
       }
       :rename(from, to) => {
-        whole = model.try_rename(expected, from.name, to.name) else panic("the step is valid")
-        _ = opened.rename(from.name, to.name)
+        expect whole.rename(from.name, to.name) is not none
+        _ = rename_in_db(from.name, to.name)
       }
-      :seal => _ = opened.seal()
-      :merge => _ = opened.merge()
+      :seal => _ = seal_db()
+      :merge => _ = merge_db()
     }
-
-    true
-  }) catch _ {
-    false
-  }
+  })
 
   Fs.failing_changes = []
-  is_changed = Set.of(list_db()) != Set.of(expected)
+  is_changed = Set.of(list_db()) != Set.of(expected.live)
   if was_acknowledged or is_changed { expected = whole }
-  check_listings(expected)
+  check_listings(expected.live)
 }
 
 test "a change that follows an interrupted one says nothing that a power cut undoes" (seed: u32) {
-  var rng = random.new(seed), expected = List<Movement>()
+  var rng = random.new(seed), expected = Register {}
   create("db")
   for _ in 0..12 {
-    step = busy_step(edit rng, expected)
+    step = busy_step(edit rng, expected.live)
     interrupt_step(step, failure_point(edit rng), edit expected)
     take_step(step, edit expected)
     Disk.restart(rng.below(3))
-    check_listings(expected)
+    check_listings(expected.live)
   }
 }
 
 test "a merge that was killed after it published gives its space back" {
   create("db")
-  for day in [0, 1] { add_and_seal(batch(day)) }
+  for day in [0, 1] { add_and_seal(sent_on(day)) }
 
   before_merge = copy Fs.files
   _ = merge_db()
@@ -560,14 +553,14 @@ test "a merge that was killed after it published gives its space back" {
   }
 
   Fs.free_bytes = 0
-  expect add_to_db(batch(2)) == 3
+  expect add_to_db(sent_on(2)) == 3
 }
 
 test "even a change that fails clears away whatever an interrupted one left" (seed: u32) {
-  var rng = random.new(seed), expected = List<Movement>()
+  var rng = random.new(seed), expected = Register {}
   create("db")
   for _ in 0..12 {
-    step = busy_step(edit rng, expected)
+    step = busy_step(edit rng, expected.live)
     interrupt_step(step, failure_point(edit rng), edit expected)
     expect withdraw_from_db(["?"]) fails :unknown_reference(_)
 
@@ -581,6 +574,6 @@ test "even a change that fails clears away whatever an interrupted one left" (se
     })
 
     expect others.size == 3 * segments.size
-    check_listings(expected)
+    check_listings(expected.live)
   }
 }

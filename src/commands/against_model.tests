@@ -71,7 +71,7 @@ test "imports agree with the model, and no file changes anything twice" (seed: u
         }
         3..=5 => {
           outcome = run_command("db withdraw {row.reference}")
-          expect outcome.exit_code == if expected.withdraw(row.reference) { 0 } else { 1 }
+          expect outcome.exit_code == if expected.withdraw([row.reference]) { 0 } else { 1 }
         }
         6 | 7 => {
           old_name = if rng.below(2) == 0 { row.sender } else { row.receiver }
