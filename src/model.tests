@@ -28,6 +28,19 @@ pub fn Trip.movement(self, reference: Name) -> Movement {
   }
 }
 
+// Each row is a sender, a receiver, and the days of departure and arrival.
+pub type Rows = List<(Name, Name, Day, Day)>
+
+// Each movement's reference is the position of its row.
+pub fn movements_of(rows: Rows) -> List<Movement> {
+  var movements = List<Movement>()
+  for i, (sender, receiver, departed, arrived) in rows {
+    movements.push(Movement { reference: "{i}", sender, receiver, departed, arrived })
+  }
+
+  movements
+}
+
 // Returns the first day on which stock from `source` could have arrived at `target`.
 pub fn earliest_contact(movements: [Movement], source: Str, target: Str, window: Span) -> Day? {
   var carriers = List<Movement>()

@@ -1,6 +1,6 @@
 import random
-import ../model { Farm, SmallDay, Trip }
-import ../movement { Day, Span, all_time }
+import ../model { Farm, Rows, SmallDay, Trip }
+import ../movement { Span, all_time }
 import ../query { Direction, Query }
 import ../trace/search
 import ./outbreak { Case, Cases, Markets, StepLimit }
@@ -19,9 +19,6 @@ fn undated(property: Name) -> Case { Case { property, dates: all_time } }
 
 fn by_name(cases: [Case]) -> Cases { Map.of(cases, case => (case.property, case.dates)) }
 
-// Each row is a sender, a receiver, and the days of departure and arrival.
-type Rows = List<(Name, Name, Day, Day)>
-
 // Gives each exposure's day and chain, and then its fewest steps in brackets.
 fn summary(
   direction: Direction,
@@ -30,15 +27,8 @@ fn summary(
   markets: List<(Name, Size)> = [],
   max_steps: StepLimit? = none,
 ) -> Text {
-  var movements = List<Movement>()
-  for i, (sender, receiver, departed, arrived) in rows {
-    movements.push(Movement { reference: "{i}", sender, receiver, departed, arrived })
-  }
-
-  found = trace_list(
-    movements,
-    Outbreak(direction, by_name(cases), Map.of_pairs(markets), all_time, max_steps),
-  )
+  asked = Outbreak(direction, by_name(cases), Map.of_pairs(markets), all_time, max_steps)
+  found = trace_list(model.movements_of(rows), asked)
   found.list()
     .map(((day, property)) => {
       chain = found.chain(property).map(movement => movement.reference).join(",")

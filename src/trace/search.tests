@@ -1,6 +1,6 @@
 import random
-import ../model { Farm, SmallDay, Trip }
-import ../movement { Day, Name, Span, all_time }
+import ../model { Farm, Rows, SmallDay, Trip }
+import ../movement { Name, Span, all_time }
 import ../query { Direction }
 
 fn trace_list(movements: [Movement], query: Query) -> Contacts {
@@ -12,14 +12,9 @@ fn trace_list(movements: [Movement], query: Query) -> Contacts {
   })
 }
 
-// Each row is a sender, a receiver, and the days of departure and arrival.
-fn summary(direction: Direction, farm: Name, rows: [(Name, Name, Day, Day)]) -> Text {
-  var movements = List<Movement>()
-  for i, (sender, receiver, departed, arrived) in rows {
-    movements.push(Movement { reference: "{i}", sender, receiver, departed, arrived })
-  }
-
-  found = trace_list(movements, Query { direction, farm, window: all_time })
+// Gives each contact's day and chain.
+fn summary(direction: Direction, farm: Name, rows: Rows) -> Text {
+  found = trace_list(model.movements_of(rows), Query { direction, farm, window: all_time })
   found.list()
     .map(((day, property)) => {
       "{property} {day} by {found.chain(property).map(movement => movement.reference).join(",")}"
@@ -28,37 +23,37 @@ fn summary(direction: Direction, farm: Name, rows: [(Name, Name, Day, Day)]) -> 
 }
 
 test "a movement that left before the previous one arrived isn't followed" {
-  rows: List<(Name, Name, Day, Day)> = [("A", "B", 1, 5), ("B", "C", 4, 6)]
+  rows: Rows = [("A", "B", 1, 5), ("B", "C", 4, 6)]
   expect summary(:forward, "A", rows) == "B 5 by 0"
   expect summary(:backward, "C", rows) == "B 6 by 1"
 }
 
 test "stock can leave on the day that it arrived" {
-  rows: List<(Name, Name, Day, Day)> = [("C", "D", 5, 5), ("B", "C", 5, 5), ("A", "B", 1, 5)]
+  rows: Rows = [("C", "D", 5, 5), ("B", "C", 5, 5), ("A", "B", 1, 5)]
   expect summary(:forward, "A", rows) == "B 5 by 2; C 5 by 2,1; D 5 by 2,1,0"
   expect summary(:backward, "D", rows) == "A 5 by 2,1,0; B 5 by 1,0; C 5 by 0"
 }
 
 test "a longer chain wins if it arrives sooner" {
-  rows: List<(Name, Name, Day, Day)> = [("A", "C", 1, 9), ("A", "B", 2, 3), ("B", "C", 3, 4)]
+  rows: Rows = [("A", "C", 1, 9), ("A", "B", 2, 3), ("B", "C", 3, 4)]
   expect summary(:forward, "A", rows) == "B 3 by 1; C 4 by 1,2"
   expect summary(:backward, "C", rows) == "A 4 by 1,2; B 4 by 2"
 }
 
 test "going backward, a chain can pass through a property after its own earliest contact" {
-  rows: List<(Name, Name, Day, Day)> = [("B", "C", 1, 2), ("A", "B", 3, 4), ("B", "C", 5, 6)]
+  rows: Rows = [("B", "C", 1, 2), ("A", "B", 3, 4), ("B", "C", 5, 6)]
   expect summary(:backward, "C", rows) == "B 2 by 0; A 6 by 1,2"
 }
 
 test "a farm isn't its own contact" {
-  rows: List<(Name, Name, Day, Day)> = [("A", "B", 1, 1), ("B", "A", 1, 1)]
+  rows: Rows = [("A", "B", 1, 1), ("B", "A", 1, 1)]
   expect summary(each(Direction.all), "A", rows).starts_with("B 1 by ")
   expect not summary(each(Direction.all), "A", rows).contains("A")
 }
 
 test "the first and last possible days can be traced" {
   Span { first, last } = all_time
-  rows: List<(Name, Name, Day, Day)> = [("A", "B", first, first), ("B", "C", last, last)]
+  rows: Rows = [("A", "B", first, first), ("B", "C", last, last)]
   expect summary(:forward, "A", rows) == "B {first} by 0; C {last} by 0,1"
   expect summary(:backward, "C", rows) == "A {last} by 0,1; B {last} by 1"
 }
