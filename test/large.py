@@ -1,14 +1,18 @@
 #!/usr/bin/env python3
 """Checks the program $PROGRAM's traces, outbreaks and renames on large stores."""
 import collections
+import contextlib
 import datetime
 import functools
+import operator
 import os
 import random
 import re
 import subprocess
 
 HEADER = "reference,sender,receiver,departed,arrived\n"
+Movement = collections.namedtuple("Movement", "reference sender receiver departed arrived")
+Exposure = collections.namedtuple("Exposure", "date property case steps fewest_steps reference")
 LEG = re.compile(r"  (\S+): (\S+) -> (\S+), left (\S+), arrived (\S+)")
 
 
@@ -26,7 +30,7 @@ def earliest_contacts(by_departure, source, since):
     """Sweeps each day's departures until they bring no more contacts."""
     reached = {source: ""}
     for day, departures in by_departure:
-        rows = [row for row in departures if row[4] >= since]
+        rows = [row for row in departures if row.arrived >= since]
         changed = True
         while changed:
             changed = False
@@ -46,9 +50,10 @@ def checked_trace(live, direction, farm, since):
         place, target = (farm, name) if direction == "forward" else (name, farm)
         now = ""
         for line in lines:
-            leg = LEG.fullmatch(line).groups()
-            assert leg in live and leg[1] == place and leg[3] >= now and leg[4] >= since, entry
-            place, now = leg[2], leg[4]
+            leg = Movement(*LEG.fullmatch(line).groups())
+            assert leg in live and leg.sender == place, entry
+            assert leg.departed >= now and leg.arrived >= since, entry
+            place, now = leg.receiver, leg.arrived
         assert (place, now) == (target, day), entry
         contacts[name] = day
     return contacts
@@ -63,35 +68,37 @@ def outbreak(store, direction, cases, markets, *options):
             file.writelines(",".join(map(str, row)) + "\n" for row in rows)
     files = "cases.csv", "--markets", "markets.csv"
     text = run(store, "outbreak", direction, *files, "--csv", *options)
-    return [line.split(",") for line in text.splitlines()[1:]]
+    return [Exposure(*line.split(",")) for line in text.splitlines()[1:]]
 
 
 def plain_outbreak(rows, direction, cases, markets, max_steps):
     """Searches breadth first from each case's movements in turn. It leaves out references."""
-    near, far = (1, 2) if direction == "forward" else (2, 1)
+    sender, receiver = operator.attrgetter("sender"), operator.attrgetter("receiver")
+    near, far = (sender, receiver) if direction == "forward" else (receiver, sender)
     number = {date(day): day for day in range(300)}
     at, routes = collections.defaultdict(list), collections.defaultdict(set)
     for position, row in enumerate(rows):
-        at[row[near]].append(position)
+        at[near(row)].append(position)
 
     def connects(row, other):
         earlier, later = (row, other) if direction == "forward" else (other, row)
-        return 0 <= number[later[3]] - number[earlier[4]] <= markets.get(row[far], 300)
+        return 0 <= number[later.departed] - number[earlier.arrived] <= markets.get(far(row), 300)
 
     @functools.cache
     def onward(end):
-        return [other for other in at[rows[end][far]] if connects(rows[end], rows[other])]
+        return [other for other in at[far(rows[end])] if connects(rows[end], rows[other])]
 
     for case, since, until in cases:
         for start in at[case]:
-            if not since <= rows[start][3 if direction == "forward" else 4] <= until:
+            day_at_case = rows[start].departed if direction == "forward" else rows[start].arrived
+            if not since <= day_at_case <= until:
                 continue
             reached, seen, steps = {start}, {start}, 1
             while reached and steps <= max_steps:
                 for end in reached:
                     last = rows[end if direction == "forward" else start]
-                    if rows[end][far] != case:
-                        routes[rows[end][far]].add((last[4], steps, case))
+                    if far(rows[end]) != case:
+                        routes[far(rows[end])].add((last.arrived, steps, case))
                 reached = set().union(*map(onward, reached)) - seen
                 seen |= reached
                 steps += 1
@@ -99,32 +106,18 @@ def plain_outbreak(rows, direction, cases, markets, max_steps):
     answer = []
     for name, found in routes.items():
         day, steps, case = min(found)
-        answer.append([day, name, case, str(steps), str(min(route[1] for route in found))])
+        fewest_steps = min(length for _, length, _ in found)
+        answer.append(Exposure(day, name, case, str(steps), str(fewest_steps), reference=""))
     return sorted(answer)
 
 
-def check_outbreaks(live):
-    """A hundred cases over four weeks, one of which is a saleyard."""
-    since, until = date(150), date(177)
-    rows = [row for row in live if since <= row[4] <= until]
-    cases = [(f"P{n}", date(148 + n % 15), date(163 + n % 17)) for n in [7, *range(100, 199)]]
-    markets = {f"P{n}": n % 4 for n in range(18)}
-    for direction in ("forward", "backward"):
-        for steps in (3, 1000):
-            options = "--since", since, "--until", until, "--steps", str(steps)
-            found = [row[:5] for row in outbreak("db", direction, cases, markets, *options)]
-            assert len(found) > 1000
-            assert found == plain_outbreak(rows, direction, cases, markets, steps)
+def build_district():
+    """240,000 movements, a quarter of whose ends are at 20 saleyards, in 20 sealed batches.
 
-        alone = outbreak("db", direction, [("P7", "", "")], {})
-        traced = run("db", direction, "P7", "--brief").splitlines()
-        assert [f"{row[0]} {row[1]}" for row in alone] == traced
-
-
-def check_district():
-    """240,000 movements, a quarter of whose ends are at 20 saleyards, in 20 sealed batches."""
+    Returns every row that was imported, and the set of those that weren't then withdrawn.
+    """
     rng = random.Random(1)
-    live, days, sent = set(), {}, []
+    sent, live = [], set()
     run("db", "init")
     for batch in range(20):
         rows = []
@@ -133,15 +126,20 @@ def check_district():
             day = batch * 10 + rng.randrange(30)
             if sender != receiver:
                 dates = date(day), date(day + rng.randrange(3))
-                rows.append((f"{rng.getrandbits(60):x}", sender, receiver, *dates))
+                rows.append(Movement(f"{rng.getrandbits(60):x}", sender, receiver, *dates))
         run("db", "import", "-", rows=rows)
-        run("db", "withdraw", *(row[0] for row in rows[:200]))
+        run("db", "withdraw", *(row.reference for row in rows[:200]))
         live.update(rows[200:])
         sent += rows
     assert run("db", "status").count("segment") == 4
+    return sent, live
 
+
+def check_district_traces(live):
+    """Traces from a saleyard over the last few weeks, in both directions."""
+    days = {}
     for row in live:
-        days.setdefault(row[3], []).append(row)
+        days.setdefault(row.departed, []).append(row)
     by_departure, since = sorted(days.items()), date(150)
     onward = checked_trace(live, "forward", "P7", since)
     assert len(onward) > 5000 and onward == earliest_contacts(by_departure, "P7", since)
@@ -149,17 +147,48 @@ def check_district():
     for name in (f"P{n}" for n in range(100, 130)):
         assert sources.get(name) == earliest_contacts(by_departure, name, since).get("P7"), name
 
-    check_outbreaks(live)
 
+def check_district_outbreaks(live):
+    """A hundred cases over four weeks, one of which is a saleyard."""
+    since, until = date(150), date(177)
+    rows = [row for row in live if since <= row.arrived <= until]
+    cases = [(f"P{n}", date(148 + n % 15), date(163 + n % 17)) for n in [7, *range(100, 199)]]
+    markets = {f"P{n}": n % 4 for n in range(18)}
+    for direction in ("forward", "backward"):
+        for steps in (3, 1000):
+            options = "--since", since, "--until", until, "--steps", str(steps)
+            listed = outbreak("db", direction, cases, markets, *options)
+            found = [row._replace(reference="") for row in listed]
+            assert len(found) > 1000
+            assert found == plain_outbreak(rows, direction, cases, markets, steps)
+
+        alone = outbreak("db", direction, [("P7", "", "")], {})
+        traced = run("db", direction, "P7", "--brief").splitlines()
+        assert [f"{row.date} {row.property}" for row in alone] == traced
+
+
+@contextlib.contextmanager
+def district_unchanged(live):
+    """Checks that the district has the same traces and movements after the block as before it."""
     traces = [run("db", direction, "P7") for direction in ("forward", "backward")]
-    run("db", "merge")
-    assert run("db", "import", "-", rows=sent) == (
-        "added 0 movements, and skipped 236,000 repeats and 4,000 withdrawn movements\n")
+    yield
     assert traces == [run("db", direction, "P7") for direction in ("forward", "backward")]
     assert run("db", "verify") == f"verified {len(live):,} movements\n"
     for order in ("sender", "receiver"):
         listed = run("db", "list", "--by", order).splitlines()[1:]
         assert sorted(listed) == sorted(",".join(row) for row in live)
+
+
+def check_district_merge(live):
+    with district_unchanged(live):
+        run("db", "merge")
+
+
+def check_district_import(sent, live):
+    """Imports every row again, once the merge has dropped the withdrawn ones from the segments."""
+    with district_unchanged(live):
+        assert run("db", "import", "-", rows=sent) == (
+            "added 0 movements, and skipped 236,000 repeats and 4,000 withdrawn movements\n")
 
 
 def check_long_chain():
@@ -171,7 +200,7 @@ def check_long_chain():
     assert run("chain", "backward", "P100000", "--brief").count("\n") == 100_000
     for direction, case in (("forward", "P0"), ("backward", "P100000")):
         found = outbreak("chain", direction, [(case, "", "")], {})
-        assert sorted(int(row[3]) for row in found) == list(range(1, 100_001))
+        assert sorted(int(row.steps) for row in found) == list(range(1, 100_001))
 
 
 def check_busy_market():
@@ -221,7 +250,15 @@ def check_rename():
         assert answers("renamed") == expected
 
 
-check_district()
-check_long_chain()
-check_busy_market()
-check_rename()
+def main():
+    sent, live = build_district()
+    check_district_traces(live)
+    check_district_outbreaks(live)
+    check_district_merge(live)
+    check_district_import(sent, live)
+    check_long_chain()
+    check_busy_market()
+    check_rename()
+
+
+main()
