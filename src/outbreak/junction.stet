@@ -124,7 +124,6 @@ pub fn Junction.send(edit self, time: Int, score: Score) -> List<Frozen<Movement
     }
   } by {
     if @batches.first_where(batch => batch.has(movement)) is some(batch) {
-      prove score.is_beaten(batch.scores, excluded)
       if batch.scores.first_where(rival => rival.case != excluded and rival.beats(score))
           is some(rival) {
         prove @has_sent(movement, rival)
@@ -135,11 +134,6 @@ pub fn Junction.send(edit self, time: Int, score: Score) -> List<Frozen<Movement
   var taken = List<Frozen<Movement>>()
   first = @batches.partition_point(batch => batch.time < time)
   for at in first..@batches.size {
-    invariant @batches.size == old @batches.size and every i in 0..@batches.size {
-      @batches[i].time == (old @batches)[i].time
-        and @batches[i].movements == (old @batches)[i].movements
-    }
-
     // Each batch that has been passed either took the score, or had better ones.
     invariant every i in first..at { score.is_covered(@batches[i].scores) }
 
