@@ -30,9 +30,6 @@
 
 ## Other rules
 ### Traces and outbreaks
-- A backward trace gives the earliest day on which the listed property's stock could have arrived at
-  the traced farm. So a backward trace from B and a forward trace from A give the pair the same
-  date.
 - Contacts are listed by date and then by name, and a chain is in the order of travel. The traced
   farm isn't its own contact. Of several equally early chains, one is shown.
 - Tracing a farm that no movement names is refused, so that a typing mistake can't look like a
@@ -48,7 +45,6 @@
 ### Changes
 - `init` needs a folder that's new or empty, and leaves an existing store as it is.
 - Names and references can't be empty, have a control character, or begin or end with a space.
-- Names are printed exactly, even in CSV, where a spreadsheet would take `=1+1` for a formula.
 - A movement can't arrive before it leaves, or go from a property to itself. Dates in the future
   are accepted.
 - Adding an exact repeat of a movement does nothing, so it's safe to run an interrupted `add` or

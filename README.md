@@ -1,50 +1,117 @@
 # movegraph
 
-A store of dated livestock movements. It traces which properties a farm's stock could have reached,
-or whose stock could have reached the farm, along only those chains whose dates make sense.
+movegraph keeps a record of livestock moving between properties, and traces where a disease could
+have spread. Given a farm, it lists the properties that the farm's stock could have reached, or
+those whose stock could have reached the farm. Each comes with the earliest day of contact, and a
+chain of movements that shows how. It only follows chains whose dates make sense, so stock never
+leaves a property before it has arrived there.
 
-Build it with `stet build`, which writes tmp/main, and put that on your PATH as `movegraph`.
+## Importing movements and tracing a farm
+From this folder, build the program, put it on your PATH, and go to an empty folder to try it.
+
+```sh
+stet build -o tmp/movegraph
+export PATH="$PWD/tmp:$PATH"
+cd "$(mktemp -d)"
+```
+
+Movements come in a CSV file with these five columns. The reference is your own name for a movement,
+such as its waybill's number. Leave `arrived` empty if the stock arrived on the day that it left.
+
+```sh
+cat > movements.csv <<END
+reference,sender,receiver,departed,arrived
+W1,Ash,Birch,2027-01-04,2027-01-06
+W2,Birch,Cedar,2027-01-05,
+W3,Birch,Dale,2027-01-06,2027-01-07
+END
+```
+
+Create a store in the folder `db`, import the file, and ask where Ash's stock could have gone.
 
 ```console
 $ movegraph db init
-$ movegraph db add W1 Ash Birch 2027-01-04 2027-01-06
-added 1 movement
-$ movegraph db add W2 Birch Cedar 2027-01-05
-added 1 movement
-$ movegraph db add W3 Birch Dale 2027-01-06 2027-01-07
-added 1 movement
-$ movegraph db seal
-sealed 3 movements
+$ movegraph db import movements.csv
+added 3 movements
 $ movegraph db forward Ash --since 2027-01-01
 2027-01-06 Birch
   W1: Ash -> Birch, left 2027-01-04, arrived 2027-01-06
 2027-01-07 Dale
   W1: Ash -> Birch, left 2027-01-04, arrived 2027-01-06
   W3: Birch -> Dale, left 2027-01-06, arrived 2027-01-07
-$ movegraph db withdraw W1
-withdrew 1 movement
-$ movegraph db backward Dale --brief
-2027-01-07 Birch
-$ movegraph db merge
-merged 1 segment, and dropped 1 withdrawn movement
 ```
 
-Cedar isn't a contact of Ash, because W2 left Birch before W1 arrived there.
+Ash's stock could have reached Birch on 6 January, and Dale on the 7th. Cedar isn't listed, because
+W2 left Birch before W1 arrived there.
 
-In both directions, a movement counts if it **arrived** within the trace's dates, including both
-ends, however long before them it left. So `forward Ash --since 2027-01-05` would have listed Birch
-too, and `--until 2027-01-05` wouldn't.
+To ask whose stock could have reached Dale, trace backward. Each date is then the earliest day on
+which that property's stock could have arrived at Dale. `--brief` leaves out the chains.
 
-**Names and references are compared exactly.** A difference of case (`Ash` and `ash`), of Unicode
-spelling (the two ways to encode `Tŷ`) or of an invisible character makes two properties, and breaks
-a chain with no warning. So use registered property codes as the names, and `rename` any that's
-misspelt.
+```console
+$ movegraph db backward Dale --brief
+2027-01-07 Ash
+2027-01-07 Birch
+```
 
+Before you use real records, read [the warnings below](#names-dates-and-files). A misspelt name, for
+one, breaks a chain with no message.
+
+## What's proved, and what's only tested
+A proof covers every input, while a test tries only some. The proofs are about commands that
+succeed, and the terms for a store's files are explained [below](#how-its-stored).
+
+**These are proved.**
+- **A trace shows only real chains.** Each joins the farm to the listed property on the day that's
+  shown, and is made of the store's movements. All of those arrived within the trace's dates, and
+  none left before the previous one arrived.
+- **A trace misses nothing.** No such chain reaches another property that isn't listed, or makes a
+  contact earlier than the day that's shown.
+- **The same holds for an outbreak,** whose chains also keep to the cases' dates, the markets' days
+  and the step limit. Each property's case, steps and fewest steps are right too.
+- **A withdrawal drops or masks just the movements that it names,** and no trace or outbreak uses a
+  masked one. An import skips a row as withdrawn just if it finds it among the withdrawals, and it
+  hasn't been put back.
+- **A rename finds every movement from or to the old name,** and gives the log a copy of each in
+  which only that name has changed.
+- **No file that the manifest names is removed,** and adding to the log or the withdrawals never
+  writes over an earlier entry.
+- **Nothing that's read from a store is used unless its checksum matches.** `verify` only passes
+  once it has read the withdrawals, and checked every sealed file against the manifest.
+
+**The proofs assume that the store was written and loaded correctly.** They start from the manifest,
+the log's movements and each file's index as they were loaded. They assume that each sealed file is
+in order, has a true index, is within its segment's dates and doesn't change while it's read, and
+that a segment's three files hold the same movements.
+
+**Some of that is checked on every seal and merge,** before anything is published. Each file has to
+be given its movements in order, with no repeats. A segment's three files have to be given the same
+ones, and a merge has to keep just those that weren't withdrawn, judging by their count, dates and a
+64-bit fingerprint. But **the new files aren't read back** until something uses or verifies them.
+
+**These are only tested.**
+- A valid command succeeds, and bad input or a wrong command line is refused.
+- Files of movements, cases and markets are read correctly, and answers and lists are printed
+  correctly, in order and with no repeats. A trace's farm isn't its own contact.
+- Movements and withdrawals read back as they were saved, through any seals and merges. Those write
+  sound files, and never write over one that's in use. A reference names one movement.
+- Importing a file again changes nothing, and no import brings back a withdrawn movement, even
+  respelt.
+- After a rename, every answer is as if the movements had been entered under the new name.
+- A change is made whole or not at all through kills, power cuts and failing disks. One that's
+  acknowledged is never lost, and even a refusal still holds after a power cut.
+- Commands can run at once, and damage gives an error and never a wrong answer.
+- The commands below for a backup and a restore work just as they're printed, even if one of their
+  calls fails or is killed. They aren't tested with power cuts.
+
+`stet prove --list-claims` prints all that's proved, so take anything else as only tested. The rest
+of this page is for reference.
+
+## Commands
 | `movegraph STORE …` | What it does |
 |-|-|
 | `init` | Creates an empty store in the folder STORE |
-| `add REFERENCE SENDER RECEIVER DEPARTED [ARRIVED]` | Logs a movement under a reference of your own, such as its waybill's number |
-| `import FILE` | Logs all the movements in a CSV file that haven't been withdrawn, or none. `-` is standard input. The columns are reference, sender, receiver, departed and arrived, which is left empty for the same day |
+| `add REFERENCE SENDER RECEIVER DEPARTED [ARRIVED]` | Logs one movement |
+| `import FILE` | Logs all the movements in a CSV file that haven't been withdrawn, or none. `-` is standard input. The columns can be in any order |
 | `withdraw REFERENCE...` | Takes movements back |
 | `rename OLD NEW` | Puts NEW in place of OLD in every movement, [as below](#putting-a-misspelt-property-right) |
 | `seal` | Moves the log into a new segment of sealed files |
@@ -54,10 +121,21 @@ misspelt.
 | `list` | Prints the movements as CSV, `--by sender`, `receiver` or `reference` |
 | `status`, `verify` | Lists the segments with their dates, or checks every file |
 
-It exits with 1 if it refuses the request, 2 for a wrong command line, such as one that gives any
-option twice, and 3 if a file is damaged or can't be read or written. Several commands can use a
-store at once. Changes take turns. A command that only reads answers as of one moment, and only
-makes them wait if it has had to start again.
+A command exits with 1 if it refuses the request, 2 for a wrong command line, such as one that gives
+any option twice, and 3 if a file is damaged or can't be read or written.
+
+Several commands can use a store at once. Changes take turns. A command that only reads answers as
+of one moment, and only makes them wait if it has had to start again.
+
+## Names, dates and files
+**Names and references are compared exactly.** A difference of case (`Ash` and `ash`), of Unicode
+spelling (the two ways to encode `Tŷ`) or of an invisible character makes two properties, and breaks
+a chain with no warning. So use registered property codes as the names, and `rename` any that's
+misspelt.
+
+**A movement counts if it arrived within a trace's dates,** including both ends, however long before
+them it left. That holds in both directions. So in the example above, `--since 2027-01-05` would
+still list Birch, and `--until 2027-01-05` wouldn't.
 
 **Each row of a CSV file has to be on one line.** A file of movements, cases or markets is refused
 if any cell or heading has a line break, even a real note in a column that's ignored. That's because
@@ -66,6 +144,9 @@ line on which the row begins.
 
 **Check that a file is whole before you import it.** If its last row is cut off after the comma
 before `arrived`, that movement is read as arriving on the day that it left.
+
+**Take care when you open the program's CSV in a spreadsheet.** Names are printed exactly, so it
+would take one such as `=1+1` for a formula.
 
 ## Tracing an outbreak
 Ash was infectious from 3 to 6 January, and Fir has been since the 7th. Mart is a saleyard, where
@@ -253,6 +334,7 @@ checksums and masks of withdrawn movements, and a change is published by replaci
 only the blocks of the properties that it reaches, within its dates. Each withdrawn movement is also
 kept for good in 000000.withdrawn, whose size and checksum are in the manifest too.
 
+## Time and memory
 With five million movements among 200,000 properties (650 MB), a trace of the last two months took
 0.4 s, and one of all five years took up to 10 s and 930 MB. A merge took 4 s and 26 MB. An import
 is held in memory, so all five million in one file took 15 s and 1.7 GB, and importing them again
@@ -268,103 +350,16 @@ took 5 s and 520 MB. Renamed movements go in the log, which every command reads.
 to a trace for the 20,000, and 1 s for the million, so `seal` and `merge` after one that large. A
 rename also loads all the withdrawals, as an import does.
 
-## What's proved, and what isn't
-The proofs are about commands that succeed. That a valid command does succeed is only tested.
+## Finding your way in the source
+NOTES.md has the rules that the program has to keep.
 
-**Proved of a trace,** forward or backward:
-- Each chain joins the farm to its property, and arrives on the day that's reported. Every movement
-  in it arrived within the trace's dates, and none left before the previous one arrived.
-- Each chain is made of movements that the store supplied.
-- No chain of the movements that the store supplies reaches a property that isn't listed, or makes a
-  contact earlier than the one that's reported, however early it left. The trace asks for every
-  property's movements that could matter.
+| In src/ | What's there |
+|-|-|
+| main.stet, report.stet | The command line, and the wording of what it prints |
+| store.stet, store/ | A file for each of the store's jobs. publishing.stet makes a change safe |
+| trace/, outbreak/ | The two searches. query.stet has what they share, and says why there are two |
+| commands/ | Tests of the whole program, by subject |
+| The other files | Movements, their CSV, and each kind of file in a store |
 
-**Proved of an outbreak,** forward or backward:
-- Each chain that's shown is allowed by the cases, markets, dates and step limit, and is made of
-  movements that the store supplied. It has the date, case, steps and reference that are reported.
-  Some such chain has the fewest steps that are reported.
-- No allowed chain of the movements that the store supplies reaches a property that isn't listed, is
-  earlier than the one that's shown, wins a tie with it, or has fewer than the fewest steps.
-- It asks for every day on which a movement of an allowed chain could arrive.
-- A direct movement within a case's dates and the trace's is allowed, whatever the markets and the
-  step limit.
-- One undated case, with no markets or step limit, allows just the chains that `forward` or
-  `backward` follows, and so gives the same dates.
-
-Reading the cases and markets, and refusing bad ones, are only tested.
-
-**Proved of what the store supplies:**
-- When a trace or an outbreak asks about a property, it gets just that property's movements that
-  arrived on the days it asks for, logged or sealed, and none that's masked as withdrawn. A segment
-  is only skipped if its dates in the manifest are outside those days.
-- Reading through a set of segments, as `list` and `merge` do, gives every movement that isn't
-  masked, and none that is.
-- A withdrawal masks each sealed movement that it names and no other, and undoes no earlier mask.
-
-**Proved of withdrawals and imports:**
-- A withdrawal hands every movement that it names, logged or sealed, to the file of withdrawals. An
-  add, a seal or a merge leaves the manifest's record of that file as it was.
-- An import skips a row as withdrawn just if it was read from that file and hasn't been put back.
-- An add or an import that adds nothing leaves the manifest and the log's movements as they were.
-
-That the file reads back as it was written is only tested. So is the rule as a whole, that importing
-a file again changes nothing.
-
-**Proved of a rename:**
-- It finds every movement from or to OLD, and no other, nor any that's masked.
-- It withdraws just those, and hands the log a copy of each, which differs only in having NEW for
-  OLD. It counts just those.
-- None of them still names OLD, or is made to go from a property to itself.
-- For each movement that it reads from the file of withdrawals, it hands that file a copy with NEW
-  for OLD, unless that's there already. That step hands it nothing else.
-
-That it finds none twice, the rest of its refusals, and that the log reads back as it was written
-are only tested. So are the rules as a whole: that lists, traces and outbreaks then answer as if the
-movements had been entered under NEW, and that no import brings back a withdrawn movement, respelt.
-
-**Proved of the files:**
-- `verify` only passes if it has read the withdrawals and all three files of every segment. Each of
-  the three then has the count, dates and fingerprint that the manifest gives, is in order, and has
-  a true index.
-- A change only succeeds once a manifest has been saved durably. That the change is in that manifest
-  is only tested.
-- No manifest is saved until a sync has followed every write to the log, the withdrawals or a sealed
-  file. That it's the same file that's synced is only tested.
-- Files are only removed once the current manifest has been saved or synced, and never one that it
-  names. That unused files do get removed, and that a seal or a merge never writes over a file
-  that's in use, are only tested.
-- Adding to the log or the withdrawals never cuts off or writes over the earlier entries.
-- Nothing that's read from a store is used unless its checksum matches.
-
-**What the proofs assume.** They start from the manifest, the log's movements and each file's index
-as they were loaded. All that they say of sealed movements holds if:
-- Each sealed file is in order, has a true index, is within its segment's dates, and doesn't change
-  while it's read.
-- A segment's three files hold the same movements.
-
-That a seal or a merge writes such files is only tested, apart from the checks below. `verify` finds
-out whether it did.
-
-**Checked on every seal and merge,** before anything is published:
-- Each file is given its movements in order, with no repeats.
-- A segment's three files are given the same movements, judging by their count, dates and a 64-bit
-  fingerprint.
-- By the same measure, what a merge keeps and what was withdrawn add up to what its sources held.
-
-It's proved that no seal or merge skips the second check. But all three look at the movements that
-are handed to the files, and **the new files aren't read back** until something uses or verifies
-them. Tests set off each check, and `verify`'s checks of order, indexes, contents and masks.
-
-**Also only tested:**
-- A movement that was added is saved and read back as it was, through the log and any mix of seals
-  and merges. A withdrawal from the log lasts, and a reference names one movement.
-- Movements and contacts are listed in order, with no repeats.
-- Which of several equally early chains a trace shows, and that its farm isn't its own contact.
-- A change is made whole or not at all through kills, power cuts and failing disks, and a refusal
-  still holds after a power cut.
-- Commands can run at once, and readers don't hold up a change.
-- Damage gives an error, and never a wrong answer.
-- Putting back an older manifest and its files restores a backup.
-- The commands above for a backup and a restore, just as they're printed, with each of their calls
-  failing or killed. They aren't tested with power cuts.
-- Reading the input and printing the answers, and refusing a line break or a repeated option.
+To check a change, run `stet prove --thorough`, and then `stet test --thorough --scripts`. The
+scripts in test/ run the built program, on large stores and on this page's examples.
