@@ -75,7 +75,7 @@ Command is cli.Cli { import_csv as "import" }
 
 type References = List<Name> where it.size > 0
 
-// `limits` has any further options, which the help lists in its place.
+// The options of any trace. An outbreak adds its own `limits`, which the help lists before --brief.
 data Tracing<Limits> {
   since: time.Date?,  // use only movements that arrived on or after this day
   until: time.Date?,  // use only movements that arrived on or before this day
